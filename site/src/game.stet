@@ -1,0 +1,11 @@
+// The words that are in the pots.
+import ./chart { Chart }
+import ./trio { Pot, Trio }
+
+// These spell a word on the very first beat, so that the first screen shows what the game is.
+const opening = Trio {
+  pots: [Pot { word: "warm", start: 1 }, Pot { word: "oasis" }, Pot { word: "mud" }],
+}
+
+pub var pots = opening
+pub live cycle = Chart(@pots)

@@ -1,0 +1,28 @@
+// The picture of the three pots on one beat.
+import ../chart { Chart }
+import ./mud_pot { MudPot }
+import ./scenery { Scenery }
+
+pub view Basin(chart: Chart, at: Size) {
+  live beat = chart.beats[at]
+  live verb = if @beat.is_word() { "spell" } else { "show" }
+
+  // A phone crops the sides, so all that matters lies between 120 and 780.
+  <svg
+    class="basin"
+    viewBox="0 0 900 330"
+    preserveAspectRatio="xMidYMid slice"
+    role="img"
+    aria-label="The pots {@verb} {@beat.text()}"
+  >
+    <Scenery/>
+    if @beat.is_word() {
+      <path class="ribbon" d="M230 132q55 -22 110 0t110 0t110 0t110 0"/>
+    }
+    for seat, pot in chart.trio.pots key seat {
+      <g class="seat-{seat}" transform="translate({230 + 220 * seat} 262)">
+        <MudPot pot={pot} at={at} letter={@beat.letters[seat]} is_singing={@beat.is_word()}/>
+      </g>
+    }
+  </svg>
+}
