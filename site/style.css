@@ -8,9 +8,9 @@
   --font-heading: "Iowan Old Style", "Palatino Linotype", Palatino, Georgia, serif;
   --font-letters: ui-rounded, "Arial Rounded MT Bold", "Trebuchet MS", "DejaVu Sans", sans-serif;
 
-  --background: #17111b;
-  --card: #241a26;
-  --popover: #2d2130;
+  --background: light-dark(white, #17111b);
+  --card: light-dark(white, #241a26);
+  --popover: light-dark(white, #2d2130);
   --border: #3f3042;
   --gold: #ffd76a;
   --ink: #241519;

@@ -1,5 +1,12 @@
+import widgets/tooltips
+import ./audio/speaker { Speaker }
+import ./audio/web_audio { WebAudio }
 import ./game
+import ./player
 import ./views/basin { Basin }
+import ./views/transport { Transport }
+
+with Speaker = WebAudio {}
 
 view Page() {
   <div class="page dark">
@@ -11,8 +18,10 @@ view Page() {
     </header>
     <main>
       <section class="stage" aria-label="The pots">
-        <Basin chart={game.cycle} at={0}/>
+        <Basin chart={game.cycle} at={player.position} pulse={player.pulse}/>
+        <Transport/>
       </section>
     </main>
+    <tooltips.Tooltips/>
   </div>
 }

@@ -1,4 +1,4 @@
-import test_tabs { css, open_tab, role }
+import test_tabs { css, open_tab, role, wait }
 
 with test_tabs
 
@@ -9,4 +9,13 @@ test "the first screen shows three pots spelling a word" {
   expect tab.texts(css(".stone")).join("") == "WARMOASISMUD"
   expect tab.texts(css(".stone.lit")) == ["M", "O", "M"]
   expect tab.count(css(".singing")) == 3
+}
+
+test "the pots play and stop through the real speaker" {
+  tab = open_tab("/")
+  tab.click("Play")
+  wait(1.5s)
+  tab.click("Mute")
+  tab.click("Pause")
+  expect tab.is_visible("Beat 4 of 60")
 }

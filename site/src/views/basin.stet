@@ -2,8 +2,9 @@
 import ../chart { Chart }
 import ./mud_pot { MudPot }
 import ./scenery { Scenery }
+import ./sky_words { SkyWords }
 
-pub view Basin(chart: Chart, at: Size) {
+pub view Basin(chart: Chart, at: Size, pulse: Int) {
   live beat = chart.beats[at]
   live verb = if @beat.is_word() { "spell" } else { "show" }
 
@@ -16,12 +17,19 @@ pub view Basin(chart: Chart, at: Size) {
     aria-label="The pots {@verb} {@beat.text()}"
   >
     <Scenery/>
+    <SkyWords chart={chart} at={at}/>
     if @beat.is_word() {
       <path class="ribbon" d="M230 132q55 -22 110 0t110 0t110 0t110 0"/>
     }
     for seat, pot in chart.trio.pots key seat {
       <g class="seat-{seat}" transform="translate({230 + 220 * seat} 262)">
-        <MudPot pot={pot} at={at} letter={@beat.letters[seat]} is_singing={@beat.is_word()}/>
+        <MudPot
+          pot={pot}
+          at={at}
+          letter={@beat.letters[seat]}
+          is_singing={@beat.is_word()}
+          pulse={pulse}
+        />
       </g>
     }
   </svg>

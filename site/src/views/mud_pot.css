@@ -24,3 +24,28 @@
   75% { transform: scale(1); opacity: 1 }
   80%, to { transform: scale(1.5); opacity: 0 }
 }
+
+/* These play once for each beat. */
+.singer { animation: heave 0.2s ease-out }
+.bubble { animation: inflate 0.2s ease-out }
+.ripple { fill: none; stroke: var(--mud); stroke-width: 2.5; opacity: 0; animation: spread 0.4s ease-out }
+.drop { fill: var(--mud); opacity: 0; animation: fling 0.4s ease-out }
+
+@keyframes heave {
+  from { transform: scale(1.08, 0.8) }
+  45% { transform: scale(0.95, 1.14) }
+}
+
+@keyframes inflate {
+  from { transform: translateY(20px) scale(0.72) }
+  55% { transform: scale(1.06) }
+}
+
+@keyframes spread {
+  from { transform: scale(0.6); opacity: 0.9 }
+}
+
+@keyframes fling {
+  from { transform: translateY(40px) }
+  from, 60% { opacity: 1 }
+}

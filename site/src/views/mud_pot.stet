@@ -3,7 +3,7 @@ import ../lexicon { capitals }
 import ../trio { Pot }
 import ./scenery { Steam }
 
-pub view MudPot(pot: Pot, at: Size, letter: u8, is_singing: Bool) {
+pub view MudPot(pot: Pot, at: Size, letter: u8, is_singing: Bool, pulse: Int) {
   <g class="pot" class.singing={is_singing}>
     <path class="bank" d="M-98 -2Q-100 18 -108 30Q-84 58 0 58T108 30Q100 18 98 -2z"/>
     <ellipse class="rim" rx="98" ry="31"/>
@@ -11,8 +11,11 @@ pub view MudPot(pot: Pot, at: Size, letter: u8, is_singing: Bool) {
     <ellipse class="pool" cy="4" rx="83" ry="21"/>
     <Steam/>
     <Simmer/>
-    <Singer is_singing={is_singing}/>
-    <g transform="translate(0 -130)"><Bubble letter={letter}/></g>
+    <g key={pulse}>
+      <Splash/>
+      <Singer is_singing={is_singing}/>
+      <g transform="translate(0 -130)"><Bubble letter={letter}/></g>
+    </g>
     <Stones word={pot.word} lit={pot.place_at(at)}/>
   </g>
 }
@@ -25,6 +28,13 @@ view Simmer() {
       d="M{x - 8} {y}a8 8 0 0 1 16 0q-8 3 -16 0"
       style.animation-delay="{i * -770}ms"
     />
+  }
+}
+
+view Splash() {
+  <ellipse class="ripple" cy="4" rx="80" ry="19"/>
+  for angle in [-62, -38, 33, 57] {
+    <g transform="rotate({angle})"><ellipse class="drop" cy="-86" rx="3.5" ry="5.5"/></g>
   }
 }
 
