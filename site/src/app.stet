@@ -4,7 +4,9 @@ import ./audio/web_audio { WebAudio }
 import ./game
 import ./player
 import ./views/basin { Basin }
+import ./views/beat_chart { BeatChart }
 import ./views/transport { Transport }
+import ./views/vocabulary { Vocabulary }
 
 with Speaker = WebAudio {}
 
@@ -17,10 +19,16 @@ view Page() {
       </hgroup>
     </header>
     <main>
-      <section class="stage" aria-label="The pots">
-        <Basin chart={game.cycle} at={player.position} pulse={player.pulse}/>
-        <Transport/>
-      </section>
+      <div class="lane">
+        <section class="stage" aria-label="The pots">
+          <Basin chart={game.cycle} at={player.position} pulse={player.pulse}/>
+          <Transport/>
+        </section>
+        <BeatChart chart={game.cycle} at={player.position} on.pick={player.go_to(value)}/>
+      </div>
+      <div class="lane">
+        <Vocabulary chart={game.cycle} at={player.position} on.pick={player.go_to(value)}/>
+      </div>
     </main>
     <tooltips.Tooltips/>
   </div>

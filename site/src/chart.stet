@@ -74,9 +74,13 @@ pub fn Chart.score_after(self, count: Size) -> Size {
 }
 
 pub fn Chart.beats_of(self, word: Letters) -> List<Size> {
+  @beats_where(beat => beat.letters == word)
+}
+
+pub fn Chart.beats_where(self, is_wanted: fn(Beat) -> Bool) -> List<Size> {
   var found = List<Size>()
   for at, beat in @beats {
-    if beat.letters == word { found.push(at) }
+    if is_wanted(beat) { found.push(at) }
   }
 
   found

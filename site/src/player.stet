@@ -23,6 +23,9 @@ pub var pulse = 0
 var sounded: Size? = none
 var next_due = speaker.now()
 
+// Whether the speaker has a beat that the picture hasn't shown yet.
+var is_queued = false
+
 pub live position: Size = (@sounded else 0) % game.cycle.beats.size
 live upcoming: Size = if @sounded is none { 0 } else { (@position + 1) % game.cycle.beats.size }
 
@@ -33,6 +36,15 @@ pub fn toggle() {
 
 pub fn rewind() { @sounded = none }
 
+// Sounds one beat at once. If the pots are playing, they go on from there.
+pub fn go_to(beat: Size) {
+  Speaker.wake()
+  take_back()
+  Speaker.play(notes.sounds_at(game.cycle, beat), speaker.now())
+  @next_due = speaker.now() + 1m / @tempo
+  show(beat)
+}
+
 pub fn set_tempo(beats_a_minute: Tempo) { @tempo = beats_a_minute }
 
 pub fn toggle_mute() {
@@ -41,27 +53,29 @@ pub fn toggle_mute() {
   Speaker.set_muted(@is_muted)
 }
 
-// Whether the speaker has a beat that the picture hasn't shown yet.
-var is_queued = false
-
 // The speaker is given each beat early, so that it's exactly on time, but never more than one. If
 // anything changes during the wait, that beat is taken back, so nothing is heard from an old chart.
 task keep_time {
-  restart on @is_playing, @upcoming, game.pots
+  restart on @is_playing, @pulse, @upcoming, game.pots
 
-  if @is_queued { Speaker.cancel() }
-  @is_queued = @is_playing
+  take_back()
   if not @is_playing { return }
 
   // After a stall, the rhythm goes on from now, and doesn't rush to catch up.
   @next_due = max(@next_due, speaker.now() + lead)
   Speaker.play(notes.sounds_at(game.cycle, @upcoming), @next_due)
+  @is_queued = true
   await sleep(@next_due - speaker.now())
 
-  // This moves `upcoming` on, which starts the task again for the next beat.
+  // Showing this beat starts the task again for the next one.
   @is_queued = false
   @next_due += 1m / @tempo
   show(@upcoming)
+}
+
+fn take_back() {
+  if @is_queued { Speaker.cancel() }
+  @is_queued = false
 }
 
 fn show(beat: Size) {

@@ -2,6 +2,7 @@
 import icons { Icon }
 import ../game
 import ../player
+import ./timeline { Timeline }
 
 pub view Transport() {
   <div class="transport">
@@ -21,6 +22,13 @@ pub view Transport() {
       <Icon name={icons.skip_back}/>
     </button>
     <p class="counter">"Beat {player.position + 1} of {game.cycle.beats.size}"</p>
+    <div class="overview">
+      <Timeline
+        cycle={game.cycle.beats.size}
+        ticks={game.cycle.beats_where(beat => beat.is_word())}
+        at={player.position}
+      />
+    </div>
     <label>
       <span>"{player.tempo} a minute"</span>
       <input

@@ -1,0 +1,54 @@
+// The whole cycle, with a column for each beat and a row for each pot.
+import ../chart { Chart }
+import ../lexicon { capitals }
+
+pub view BeatChart(chart: Chart, at: Size, on.pick: Size) {
+  live lengths = chart.trio.pots.map(pot => pot.word.size)
+
+  <section class="panel">
+    <header>
+      <h2>"The cycle"</h2>
+      <p class="cycle-length">
+        "Words of {@lengths[0]}, {@lengths[1]} and {@lengths[2]} letters come round together every {chart.beats.size} beats."
+      </p>
+      <p class="legend"><b class="fresh">"scores"</b><b class="echo">"heard again"</b></p>
+    </header>
+    <ol
+      role="listbox"
+      aria-label="Beats"
+      aria-orientation="horizontal"
+      aria-activedescendant="beat-{at + 1}"
+      tabindex="0"
+    >
+      for index, beat in chart.beats key index {
+        <li
+          id="beat-{index + 1}"
+          class="beat"
+          class.spelled={beat.is_word()}
+          role="option"
+          aria-selected={index == at}
+          on.click={on.pick(index)}
+        >
+          <Column chart={chart} index={index}/>
+        </li>
+      }
+    </ol>
+  </section>
+}
+
+view Column(chart: Chart, index: Size) {
+  beat = chart.beats.get(index) else return
+
+  <small>"{index + 1}"</small>
+  for seat, pot in chart.trio.pots key seat {
+    place = pot.place_at(index)
+    <span class="cell seat-{seat}" class.first={place == 0} class.last={place == pot.word.size - 1}>
+      {capitals([beat.letters[seat]])}
+    </span>
+  }
+  match beat.outcome {
+    :gurgle => <b></b>
+    :fresh => <b class="fresh">{beat.text()}</b>
+    :echo => <b class="echo">{beat.text()}</b>
+  }
+}
