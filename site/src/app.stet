@@ -5,6 +5,7 @@ import ./game
 import ./player
 import ./views/basin { Basin }
 import ./views/beat_chart { BeatChart }
+import ./views/pot_controls { PotControls }
 import ./views/transport { Transport }
 import ./views/vocabulary { Vocabulary }
 
@@ -22,6 +23,7 @@ view Page() {
       <div class="lane">
         <section class="stage" aria-label="The pots">
           <Basin chart={game.cycle} at={player.position} pulse={player.pulse}/>
+          <PotControls/>
           <Transport/>
         </section>
         <BeatChart chart={game.cycle} at={player.position} on.pick={player.go_to(value)}/>

@@ -1,6 +1,6 @@
 // The words that are in the pots.
 import ./chart { Chart }
-import ./trio { Pot, Trio }
+import ./trio { Pot, Seat, Trio, Word }
 
 // These spell a word on the very first beat, so that the first screen shows what the game is.
 const opening = Trio {
@@ -9,3 +9,9 @@ const opening = Trio {
 
 pub var pots = opening
 pub live cycle = Chart(@pots)
+
+pub fn set_word(seat: Seat, word: Word) { @pots = @pots.with_word(seat, word) }
+
+pub fn shift(seat: Seat, beats: i8) {
+  @pots = @pots.with_pot(seat, @pots.pots[seat].shifted(beats))
+}

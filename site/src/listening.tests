@@ -1,4 +1,5 @@
-// Helpers for the page tests that listen.
+// Helpers for the page tests, which set the pots up and listen to them.
+import test_tabs { BrowserTab }
 import ./audio/notes { Sound }
 import ./audio/speaker { Speaker }
 import ./lexicon
@@ -38,5 +39,14 @@ fn transcribe(sound: Sound) -> Text {
     :plop(_, letter, _) => lexicon.capitals([letter])
     :chord(_) => "+"
     :sparkle(_) => "*"
+  }
+}
+
+// Puts three words in the pots of a page that has just opened, all starting on beat 1.
+pub fn fill_pots(tab: BrowserTab, left: Str, middle: Str, right: Str) {
+  tab.click("Left pot earlier")
+  for (field, word) in [("Left pot", left), ("Middle pot", middle), ("Right pot", right)] {
+    tab.type(field, word)
+    tab.press("enter")
   }
 }

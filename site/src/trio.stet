@@ -10,6 +10,8 @@ pub type Word = Text where shortest_word <= it.size <= longest_word and it.bytes
 // The pots are numbered from left to right.
 pub type Seat = Int where 0 <= it < 3
 
+pub const seats: [Seat; 3] = [0, 1, 2]
+
 pub fn is_letter(byte: u8) -> Bool { byte is 'a'..='z' }
 
 // `start` is the beat on which the word's first letter falls. The word has no beginning in time, so
@@ -48,6 +50,10 @@ pub fn Trio.with_pot(self, seat: Seat, pot: Pot) -> Trio {
   var changed = self
   changed.pots[seat] = pot
   changed
+}
+
+pub fn Trio.with_word(self, seat: Seat, word: Word) -> Trio {
+  @with_pot(seat, @pots[seat].with_word(word))
 }
 
 pub fn Trio.length(self, seat: Seat) -> Length { @pots[seat].word.size }

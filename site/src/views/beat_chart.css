@@ -2,6 +2,7 @@ header { display: flex; flex-wrap: wrap; align-items: baseline; gap: 2px 12px; m
 header p { margin: 0; font-size: 0.85rem; color: var(--muted-foreground) }
 header .legend { display: flex; gap: 6px; margin-left: auto }
 .legend b { padding: 0 6px }
+.lockstep { margin: 0 0 6px; font-size: 0.85rem }
 
 ol {
   display: grid;

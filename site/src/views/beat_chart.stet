@@ -13,6 +13,11 @@ pub view BeatChart(chart: Chart, at: Size, on.pick: Size) {
       </p>
       <p class="legend"><b class="fresh">"scores"</b><b class="echo">"heard again"</b></p>
     </header>
+    if not chart.trio.has_different_lengths() {
+      <p class="lockstep warning">
+        "Words of the same length never drift apart. Try three different lengths."
+      </p>
+    }
     <ol
       role="listbox"
       aria-label="Beats"

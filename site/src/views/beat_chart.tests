@@ -1,6 +1,6 @@
 import test_tabs { BrowserTab, css, open_tab, wait }
 import ../audio/speaker { Speaker }
-import ../listening { Ear, heard }
+import ../listening { Ear, fill_pots, heard }
 
 with test_tabs, Speaker = Ear {}
 
@@ -52,4 +52,26 @@ test "clicking a beat while playing goes on from there" {
   wait(500ms)
   tab.click("Pause")
   expect heard() == "MOM+* AOU AOU RAD+*"
+}
+
+test "a repeated word has a chord each time, and scores once in each cycle" {
+  tab = open_tab("/")
+  fill_pots(tab, "bat", "aa", "tent")
+  tab.click("Play")
+  wait(9.4s)
+  tab.click("Pause")
+  once = "BAT+* AAE TAN+* BAT+ AAT TAE BAN+* AAT TAT+* BAE AAN TAT+"
+  expect charted(tab) == once and heard() == "{once} {once}"
+  expect tab.texts(css("tbody tr"))
+    == ["BAT beat 1, beat 4 2", "TAN beat 3 1", "BAN beat 7 1", "TAT beat 9, beat 12 2"]
+  expect tab.texts(css(".sky-word")) == ["BAT", "TAN", "BAN", "TAT"]
+  expect tab.attribute(css(".overview .ticks"), "d")
+    == "M0.5 3v4M2.5 3v4M3.5 3v4M6.5 3v4M8.5 3v4M11.5 3v4"
+}
+
+test "words of the same length are allowed, with a warning" {
+  tab = open_tab("/")
+  expect tab.count(css(".lockstep")) == 0
+  fill_pots(tab, "hot", "mud", "steam")
+  expect tab.count(css(".lockstep")) == 1 and tab.count(css(".beat")) == 15
 }
