@@ -1,3 +1,4 @@
+import widgets/toasts
 import widgets/tooltips
 import ./audio/speaker { Speaker }
 import ./audio/web_audio { WebAudio }
@@ -6,6 +7,7 @@ import ./player
 import ./views/basin { Basin }
 import ./views/beat_chart { BeatChart }
 import ./views/pot_controls { PotControls }
+import ./views/score_card { ScoreCard }
 import ./views/transport { Transport }
 import ./views/vocabulary { Vocabulary }
 
@@ -29,9 +31,11 @@ view Page() {
         <BeatChart chart={game.cycle} at={player.position} on.pick={player.go_to(value)}/>
       </div>
       <div class="lane">
+        <ScoreCard/>
         <Vocabulary chart={game.cycle} at={player.position} on.pick={player.go_to(value)}/>
       </div>
     </main>
+    <toasts.ToastList/>
     <tooltips.Tooltips/>
   </div>
 }

@@ -1,6 +1,7 @@
 // Words to put in the pots: those that a player types, and a stock of others to suggest.
+import random { Rng }
 import ./chart { Chart }
-import ./trio { Seat, Trio, Word }
+import ./trio { Pot, Seat, Trio, Word }
 
 const source: Str = embed "words/pantry.txt"
 
@@ -48,6 +49,22 @@ fn try_out(pots: Trio, seat: Seat, word: Word) -> Suggestion {
   Suggestion { word, score: Chart(pots.with_word(seat, word)).score() }
 }
 
+// Most words that are drawn at random spell very little together, so this is the best of many
+// draws.
+pub fn lively_trio(edit rng: Rng) -> Trio {
+  shelves = rng.sample([3, 4, 5, 6, 7], 3).map(length => stock.filter(word => word.size == length))
+  draws = List.filled_by(60, _ => Trio {
+    pots: [draw(edit rng, shelves[0]), draw(edit rng, shelves[1]), draw(edit rng, shelves[2])],
+  })
+
+  draws.max_by(pots => Chart(pots).score()) else panic("there were no draws")
+}
+
+fn draw(edit rng: Rng, shelf: [Word]) -> Pot {
+  word = shelf[rng.below(shelf.size)]
+  Pot { word, start: rng.below(word.size) }
+}
+
 expect read_word(" Lava ") == "lava"
 expect read_word("oh") == "oh" and read_word("fumarole") == "fumarole"
 expect read_word(each("", " ", "a")) fails :too_short
@@ -62,4 +79,10 @@ test "suggestions begin with what was typed, and then go from best to worst" {
   expect scores == scores.sorted().reversed()
   expect suggestions(Trio("hot", "lava", "mud"), 2, "steam")
     == [Suggestion { word: "steam", score: 5 }]
+}
+
+test "a lively trio has three different lengths, and spells something" {
+  var rng = random.new(each(0..30))
+  pots = lively_trio(edit rng)
+  expect pots.has_different_lengths() and Chart(pots).score() >= 3
 }

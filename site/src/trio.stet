@@ -1,5 +1,6 @@
 // Three pots, the word that each repeats, and the letters that they show on any beat. Beats count
 // from 0 in the code, and from 1 on the page.
+import json { Json }
 
 pub const shortest_word = 2
 pub const longest_word = 8
@@ -41,6 +42,7 @@ pub fn Pot.shifted(self, beats: i8) -> Pot {
 pub fn Pot.with_word(self, word: Word) -> Pot { Pot { word, start: @start % word.size } }
 
 pub data Trio { pots: [Pot; 3] }
+pub Trio is Json
 
 pub fn Trio.new(left: Word, middle: Word, right: Word) -> Trio {
   Trio { pots: [Pot { word: left }, Pot { word: middle }, Pot { word: right }] }

@@ -1,0 +1,83 @@
+import test_tabs { BrowserTab, css, open_blank_tab, open_tab }
+import ./audio/speaker { Speaker }
+import ./listening { Ear, fill_pots }
+
+with test_tabs, Speaker = Ear {}
+
+fn words(tab: BrowserTab) -> Text {
+  ["Left pot", "Middle pot", "Right pot"].map(field => tab.value(field)).join(" ")
+}
+
+test "the score counts a repeated word once, and so does the running tally" {
+  tab = open_tab("/")
+  fill_pots(tab, "bat", "aa", "tent")
+  expect tab.texts(css(".score")) == ["4 words a cycle"]
+  for (beat, so_far) in [(1, 1), (3, 2), (4, 2), (12, 4)] {
+    tab.click(css("#beat-{beat}"))
+    expect tab.is_visible("{so_far} so far this cycle")
+  }
+}
+
+test "pots that spell nothing get some advice" {
+  tab = open_tab("/")
+  fill_pots(tab, "zz", "qqq", "xxxx")
+  expect tab.texts(css(".score")) == ["0 words a cycle"]
+  expect tab.is_visible("Only gurgles so far. Try more vowels in the middle pot.")
+}
+
+test "the pots and the best score outlast a reload, and the best can be put back" {
+  tab = open_tab("/")
+  fill_pots(tab, "salt", "audio", "pot")
+  tab.type("Middle pot", "xx")
+  tab.press("enter")
+  tab.reload()
+  expect words(tab) == "salt xx pot"
+  tab.click("Your best: 20")
+  expect words(tab) == "salt audio pot" and tab.texts(css(".score")) == ["20 words a cycle"]
+}
+
+test "Undo takes back a surprise, and clears a refused draft" {
+  tab = open_tab("/")
+  tab.click("Surprise me")
+  expect words(tab) != "warm oasis mud"
+  tab.type("Left pot", "?")
+  tab.click("Undo")
+  expect words(tab) == "warm oasis mud" and tab.is_disabled("Undo")
+}
+
+test "a shared link brings a friend the same pots, without costing them their own" {
+  tab = open_tab("/")
+  fill_pots(tab, "salt", "audio", "pot")
+  tab.click("Middle pot later")
+  tab.click("Share")
+  expect (tab.copied() else "").ends_with("/?pots=salt.1-audio.2-pot.1")
+
+  friend = open_tab("/?pots=salt.1-audio.2-pot.1", browser: "friend")
+  expect friend.texts(css(".beat")) == tab.texts(css(".beat"))
+  expect friend.address() == "/" and friend.is_visible("Your best: 12")
+  friend.click("Undo")
+  expect words(friend) == "warm oasis mud"
+}
+
+test "a damaged link or a damaged save leaves the opening words" {
+  tab = open_blank_tab()
+  tab.store(:local, "pots", `{"pots":[{"word":"hot","start":3},{"word":"lava"},{"word":"steam"}]}`)
+  tab.visit("/?pots=hot.9")
+  expect words(tab) == "warm oasis mud"
+  expect tab.is_visible("That link is damaged, so the pots have kept their words.")
+}
+
+test "the game goes on when nothing can be saved" {
+  tab = open_tab("/")
+  tab.set_storage_full(true)
+  fill_pots(tab, "bat", "aa", "tent")
+  expect tab.texts(css(".score")) == ["4 words a cycle"]
+}
+
+test "Undo in one tab doesn't erase what another has done" {
+  (first, second) = (open_tab("/"), open_tab("/"))
+  first.click("Middle pot later")
+  fill_pots(second, "salt", "audio", "pot")
+  expect words(first) == "salt audio pot" and first.is_disabled("Undo")
+  expect first.is_visible("Your best: 20")
+}
