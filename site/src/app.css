@@ -7,11 +7,14 @@ hgroup p { margin: 0; font-size: 0.9rem }
 
 .stage { background: var(--card); border: 1px solid var(--border); border-radius: 16px; overflow: hidden }
 
-main { display: grid; grid-template-columns: minmax(0, 1fr) 21.5rem; gap: 12px; align-items: start }
-.lane { display: grid; gap: 12px; min-width: 0 }
+main :global([role="tabpanel"]) { margin: 0; padding: 0 }
+
+.board { display: grid; grid-template: auto 1fr / minmax(0, 1fr) 21.5rem; gap: 12px; align-items: start }
+.cards { display: grid; grid-template-columns: minmax(0, 1fr); grid-row: span 2; gap: 12px }
 
 @media (max-width: 1020px) {
   .page { padding-inline: 10px }
-  main { grid-template-columns: minmax(0, 1fr) }
-  .lane { display: contents }
+  .board { grid-template: none / minmax(0, 1fr) }
+  .cards { display: contents }
+  .vocabulary { order: 1 }
 }

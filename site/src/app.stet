@@ -1,3 +1,4 @@
+import widgets/tabs
 import widgets/toasts
 import widgets/tooltips
 import ./audio/speaker { Speaker }
@@ -7,6 +8,7 @@ import ./player
 import ./views/basin { Basin }
 import ./views/beat_chart { BeatChart }
 import ./views/pot_controls { PotControls }
+import ./views/puzzle_card { PuzzleCard }
 import ./views/score_card { ScoreCard }
 import ./views/transport { Transport }
 import ./views/vocabulary { Vocabulary }
@@ -20,22 +22,38 @@ view Page() {
         <h1>"Mud Pots Spell Together"</h1>
         <p>"Each pot repeats its word. When their letters read across as another, they sing."</p>
       </hgroup>
+      <tabs.Tabs
+        id="modes"
+        aria-label="Game"
+        items={game.Mode.all}
+        selected={game.mode}
+        on.select={game.set_mode(value)}
+      >
+        view label(mode) { {mode.label} }
+      </tabs.Tabs>
     </header>
-    <main>
-      <div class="lane">
-        <section class="stage" aria-label="The pots">
-          <Basin chart={game.cycle} at={player.position} pulse={player.pulse}/>
-          <PotControls/>
-          <Transport/>
-        </section>
-        <BeatChart chart={game.cycle} at={player.position} on.pick={player.go_to(value)}/>
-      </div>
-      <div class="lane">
-        <ScoreCard/>
-        <Vocabulary chart={game.cycle} at={player.position} on.pick={player.go_to(value)}/>
-      </div>
-    </main>
+    <main><tabs.Panel id="modes"><Board/></tabs.Panel></main>
     <toasts.ToastList/>
     <tooltips.Tooltips/>
+  </div>
+}
+
+view Board() {
+  <div class="board">
+    <section class="stage" aria-label="The pots">
+      <Basin chart={game.cycle} at={player.position} pulse={player.pulse}/>
+      <PotControls/>
+      <Transport/>
+    </section>
+    <div class="cards">
+      match game.mode {
+        :free => <ScoreCard/>
+        :puzzles => <PuzzleCard/>
+      }
+      <div class="vocabulary">
+        <Vocabulary chart={game.cycle} at={player.position} on.pick={player.go_to(value)}/>
+      </div>
+    </div>
+    <BeatChart chart={game.cycle} at={player.position} on.pick={player.go_to(value)}/>
   </div>
 }

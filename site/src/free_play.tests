@@ -1,12 +1,8 @@
-import test_tabs { BrowserTab, css, open_blank_tab, open_tab }
+import test_tabs { css, open_blank_tab, open_tab }
 import ./audio/speaker { Speaker }
-import ./listening { Ear, fill_pots }
+import ./listening { Ear, fill_pots, words }
 
 with test_tabs, Speaker = Ear {}
-
-fn words(tab: BrowserTab) -> Text {
-  ["Left pot", "Middle pot", "Right pot"].map(field => tab.value(field)).join(" ")
-}
 
 test "the score counts a repeated word once, and so does the running tally" {
   tab = open_tab("/")

@@ -42,6 +42,10 @@ fn transcribe(sound: Sound) -> Text {
   }
 }
 
+pub fn words(tab: BrowserTab) -> Text {
+  ["Left pot", "Middle pot", "Right pot"].map(field => tab.value(field)).join(" ")
+}
+
 // Puts three words in the pots of a page that has just opened, all starting on beat 1.
 pub fn fill_pots(tab: BrowserTab, left: Str, middle: Str, right: Str) {
   tab.click("Left pot earlier")

@@ -32,9 +32,15 @@ live upcoming: Size = if @sounded is none { 0 } else { (@position + 1) % game.cy
 pub fn toggle() {
   Speaker.wake()
   @is_playing = not @is_playing
+  @next_due = speaker.now()
 }
 
 pub fn rewind() { @sounded = none }
+
+pub fn play_from_top() {
+  rewind()
+  if not @is_playing { toggle() }
+}
 
 // Sounds one beat at once. If the pots are playing, they go on from there.
 pub fn go_to(beat: Size) {

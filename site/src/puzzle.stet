@@ -85,6 +85,8 @@ fn mark_from(known: Chart, beat: Size, clues: Clues, singled_out: Seat) -> Mark 
 
 pub fn Puzzle.opening(self) -> Trio { Trio(@tray[0], @tray[1], @tray[2]) }
 
+pub fn Puzzle.sorted_tray(self) -> List<Word> { @tray.sorted_by(word => (word.size, word[..])) }
+
 pub fn Puzzle.allows(self, pots: Trio) -> Bool { pots.pots.all(pot => @tray.has(pot.word)) }
 
 pub fn Puzzle.is_solved(self, chart: Chart) -> Bool {

@@ -1,25 +1,42 @@
 // Under each pot are its word and its starting beat.
 import icons { Icon }
 import ../game
+import ../lexicon { capitals }
+import ../puzzle_play
 import ../trio { Seat }
 import ./word_field { WordField }
 
-const names: List<Text> = ["Left pot", "Middle pot", "Right pot"]
+pub const names: List<Text> = ["Left pot", "Middle pot", "Right pot"]
 
 pub view PotControls() {
   <div class="controls">
     for seat in trio.seats {
       <div class="control seat-{seat}">
-        <WordField
-          pots={game.pots}
-          seat={seat}
-          label={names[seat]}
-          on.enter={game.set_word(seat, value)}
-        />
+        if game.mode == :puzzles {
+          <TrayPicker seat={seat}/>
+        } else {
+          <WordField
+            pots={game.pots}
+            seat={seat}
+            label={names[seat]}
+            on.enter={game.set_word(seat, value)}
+          />
+        }
         <StartStepper seat={seat}/>
       </div>
     }
   </div>
+}
+
+view TrayPicker(seat: Seat) {
+  <select
+    class="pot-word"
+    aria-label={names[seat]}
+    value={game.pots.pots[seat].word}
+    on.change={game.set_word(seat, value)}
+  >
+    for word in puzzle_play.current.sorted_tray() { <option value={word}>{capitals(word)}</option> }
+  </select>
 }
 
 view StartStepper(seat: Seat) {

@@ -1,0 +1,56 @@
+// The puzzle that's open, and how far the player has got with each.
+import json { Json }
+import storage
+import ./chart { Chart }
+import ./puzzle_book { Number }
+import ./trio { Trio }
+
+pub table Medal | label: Str {
+  unsolved      | "not solved"
+  hinted        | "solved with hints"
+  unaided       | "solved"
+}
+
+data Attempt { pots: Trio? = none, was_hinted: Bool = false, medal: Medal = :unsolved }
+
+data Progress { attempts: Map<Int, Attempt> = Map() }
+Progress is Json
+
+live progress = storage.slot("puzzles", Progress {})
+
+pub var number: Number = 1
+pub live current = puzzle_book.numbered(@number)
+
+// Saved pots may be from a version of the page in which this puzzle had another tray.
+pub live pots = match attempt(@number).pots {
+  some(saved) if @current.allows(saved) => saved
+  else => @current.opening()
+}
+
+fn attempt(which: Int) -> Attempt { @progress.value.attempts.get(which) else Attempt {} }
+
+pub fn medal(which: Int) -> Medal { attempt(which).medal }
+
+pub fn open(which: Number) { @number = which }
+
+pub fn first_unsolved(from: Int) -> Number {
+  for which in from..=puzzle_book.last_number {
+    if medal(which) == :unsolved { return which }
+  }
+
+  1
+}
+
+// A medal is settled at the first solution, and is kept whatever is done to the pots afterward.
+pub fn arrange(next: Trio, is_hint: Bool = false) {
+  which = @number
+  is_solved = @current.is_solved(Chart(next))
+  @progress.change(it => {
+    edit saved = it.attempts.get_or_insert(which, Attempt {})
+    saved.pots = next
+    saved.was_hinted = saved.was_hinted or is_hint
+    if is_solved and saved.medal == :unsolved {
+      saved.medal = if saved.was_hinted { :hinted } else { :unaided }
+    }
+  })
+}

@@ -1,0 +1,87 @@
+import test_tabs { BrowserTab, css, open_tab, wait }
+import ./audio/speaker { Speaker }
+import ./listening { Ear, heard, words }
+
+with test_tabs, Speaker = Ear {}
+
+fn open_puzzle(which: Int) -> BrowserTab {
+  tab = open_tab("/")
+  tab.click("Puzzles")
+  tab.click("Puzzle {which}, not solved")
+  tab
+}
+
+test "one nudge solves the first puzzle, which then plays from the top" {
+  tab = open_puzzle(1)
+  expect tab.is_visible("0 of 3 marks hit")
+  tab.click(css("#beat-5"))
+  tab.click("Right pot later")
+  wait(600ms)
+  tab.click("Pause")
+  expect tab.is_visible("Solved!") and heard() == "OHE PHR OEC"
+  tab.click("Next puzzle")
+  expect tab.is_visible("Puzzle 1, solved") and words(tab) == "tea butter loaf"
+  expect tab.is_visible("Beat 1 of 12")
+}
+
+test "choosing a word that's in another pot trades the two" {
+  tab = open_puzzle(3)
+  expect tab.texts(css(".tray li")) == ["EEL", "FROG", "OTTER", "SNAIL", "RIPPLE"]
+  tab.type("Right pot", "EEL")
+  expect words(tab) == "frog otter eel"
+  tab.type("Left pot", "SNAIL")
+  expect words(tab) == "snail otter eel"
+}
+
+test "hints set a pot at a time, and starting over doesn't hide that they were used" {
+  tab = open_puzzle(3)
+  tab.click("Hint")
+  expect tab.is_visible("Left pot: SNAIL, starting on beat 5.") and words(tab) == "snail eel otter"
+  tab.click("Start over")
+  expect words(tab) == "frog eel otter"
+  for (field, word, move) in [
+    ("Left pot", "SNAIL", "earlier"), ("Middle pot", "RIPPLE", "earlier"),
+    ("Right pot", "EEL", "later"),
+  ] {
+    tab.type(field, word)
+    tab.click("{field} {move}")
+  }
+
+  expect tab.is_visible("Solved!") and tab.is_visible("Puzzle 3, solved with hints")
+}
+
+test "a medal isn't lost to a later hint" {
+  tab = open_puzzle(1)
+  tab.click("Right pot later")
+  tab.click("Start over")
+  tab.click("Hint")
+  expect tab.is_visible("Solved!") and tab.is_visible("Puzzle 1, solved")
+}
+
+test "a reload keeps medals and half-done puzzles, and free play is left alone" {
+  tab = open_puzzle(1)
+  tab.click("Right pot later")
+  tab.click("Next puzzle")
+  tab.type("Left pot", "LOAF")
+  tab.reload()
+  expect words(tab) == "warm oasis mud"
+  tab.click("Puzzles")
+  expect tab.is_visible("Puzzle 1, solved") and words(tab) == "loaf butter tea"
+}
+
+test "two tabs can work on different puzzles without losing each other's medals" {
+  (first, second) = (open_puzzle(1), open_puzzle(2))
+  second.click("Hint")
+  first.click("Right pot later")
+  second.click("Hint")
+  second.click("Hint")
+  expect first.is_visible("Puzzle 1, solved") and first.is_visible("Puzzle 2, solved with hints")
+}
+
+test "there are more puzzles after the written ones" {
+  tab = open_puzzle(1)
+  tab.click("More")
+  first_tray = tab.texts(css(".tray li"))
+  tab.click("More")
+  expect first_tray.size == 8 and tab.texts(css(".tray li")) != first_tray
+}

@@ -1,0 +1,18 @@
+section { display: grid; gap: 10px; outline: none }
+section.solved { border-color: var(--gold); box-shadow: 0 0 24px #ffd76a30 }
+h2 { text-transform: capitalize }
+p { margin: 0; font-size: 0.88rem }
+
+nav { display: grid; grid-template-columns: repeat(7, 1fr); gap: 6px }
+.pip { height: 28px; border-radius: 14px; background: var(--background); font-size: 0.8rem; font-weight: 700; text-align: center }
+.pip[aria-current="true"] { box-shadow: 0 0 0 2px #fff6ea }
+.medal-hinted { background: #5c492c; color: var(--gold) }
+.medal-unaided { background: var(--gold); color: var(--ink) }
+.endless { grid-column: span 2 }
+
+.tray { display: flex; flex-wrap: wrap; gap: 5px; margin: 0; padding: 0; list-style: none }
+.tray li { margin: 0; padding: 4px 9px; border-radius: 7px; background: var(--border); font: 700 0.8rem var(--font-letters); letter-spacing: 0.05em }
+
+footer { display: flex; align-items: center; gap: 6px }
+.progress { flex: 1; font-size: 1rem; font-weight: 700 }
+.solved .progress { color: var(--gold) }

@@ -1,0 +1,81 @@
+// The open puzzle: what it asks for, how near the pots are, and the way to the others.
+import icons { Icon }
+import widgets/toasts
+import ../game
+import ../lexicon { capitals }
+import ../puzzle_book { written_count }
+import ../puzzle_play
+import ./pot_controls
+
+pub view PuzzleCard() {
+  live puzzle = puzzle_play.current
+  live hits = @puzzle.marks.count(mark => mark.is_hit(game.cycle))
+
+  <section class="panel" class.solved={game.is_solved} aria-label="Puzzle" tabindex="-1">
+    <Chooser/>
+    <h2>"{puzzle_play.number}. {@puzzle.title}"</h2>
+    <p class="muted">
+      if puzzle_play.number == 1 {
+        "These are the right words, but one pot is out of step. Move its starting beat until every marked beat spells its word."
+      } else {
+        "Put three of these in the pots, and move their starting beats until every marked beat spells its word."
+      }
+      if @puzzle.marks.any(mark => mark.clue.has(none)) { " A ? is any letter that makes a word." }
+    </p>
+    <ul class="tray" aria-label="Tray">
+      for word in @puzzle.sorted_tray() { <li>{capitals(word)}</li> }
+    </ul>
+    <footer>
+      <p class="progress" role="status">
+        if game.is_solved { "Solved!" } else { "{@hits} of {@puzzle.marks.size} marks hit" }
+      </p>
+      if game.is_solved {
+        <button class="primary small" on.click={open_unsolved(puzzle_play.number + 1)}>
+          "Next puzzle"<Icon name={icons.arrow_right}/>
+        </button>
+      } else {
+        <button class="small" on.click={give_hint()}><Icon name={icons.lightbulb}/>"Hint"</button>
+      }
+      <button
+        class="ghost icon small"
+        aria-label="Start over"
+        data-tip="Start over"
+        on.click={game.try_answer(@puzzle.opening())}
+      >
+        <Icon name={icons.rotate_ccw}/>
+      </button>
+    </footer>
+  </section>
+}
+
+view Chooser() {
+  <nav aria-label="Puzzles by number">
+    for number in 1..=written_count {
+      medal = puzzle_play.medal(number)
+      <button
+        class="plain pip medal-{medal.name}"
+        aria-label="Puzzle {number}, {medal.label}"
+        aria-current={number == puzzle_play.number}
+        on.click={game.open_puzzle(number)}
+      >
+        "{number}"
+      </button>
+    }
+    <button
+      class="plain pip endless"
+      aria-current={puzzle_play.number > written_count}
+      on.click={open_unsolved(max(puzzle_play.number, written_count) + 1)}
+    >
+      "More"
+    </button>
+  </nav>
+}
+
+fn open_unsolved(from: Int) { game.open_puzzle(puzzle_play.first_unsolved(from)) }
+
+fn give_hint() {
+  (seat, hinted) = puzzle_play.current.hint(game.pots) else return
+  pot = hinted.pots[seat]
+  toasts.show("{pot_controls.names[seat]}: {capitals(pot.word)}, starting on beat {pot.start + 1}.")
+  game.try_answer(hinted, is_hint: true)
+}
