@@ -11,8 +11,12 @@
   --background: light-dark(white, #17111b);
   --card: light-dark(white, #241a26);
   --popover: light-dark(white, #2d2130);
+  --secondary: light-dark(white, #3a2b3d);
+  --accent: light-dark(white, #3a2b3d);
+  --muted: light-dark(white, #332636);
   --border: #3f3042;
   --gold: #ffd76a;
+  --mark: #a9c4ff;
   --ink: #241519;
 }
 

@@ -41,7 +41,12 @@ view Page() {
 view Board() {
   <div class="board">
     <section class="stage" aria-label="The pots">
-      <Basin chart={game.cycle} at={player.position} pulse={player.pulse}/>
+      <Basin
+        chart={game.cycle}
+        at={player.position}
+        pulse={player.pulse}
+        is_erupting={game.is_solved}
+      />
       <PotControls/>
       <Transport/>
     </section>
@@ -54,6 +59,11 @@ view Board() {
         <Vocabulary chart={game.cycle} at={player.position} on.pick={player.go_to(value)}/>
       </div>
     </div>
-    <BeatChart chart={game.cycle} at={player.position} on.pick={player.go_to(value)}/>
+    <BeatChart
+      chart={game.cycle}
+      marks={game.marks}
+      at={player.position}
+      on.pick={player.go_to(value)}
+    />
   </div>
 }

@@ -29,7 +29,7 @@ pub fn recording() -> List<Heard> {
   beats
 }
 
-// The recording as text, such as "BAT+* AAE BAT+", where + is a chord and * is a sparkle.
+// The recording as text, such as "BAT+* AAE BAT+", where + is a chord, * a sparkle and ! a bell.
 pub fn heard() -> Text {
   recording().map(beat => beat.sounds.map(transcribe).join("")).join(" ")
 }
@@ -39,6 +39,7 @@ fn transcribe(sound: Sound) -> Text {
     :plop(_, letter, _) => lexicon.capitals([letter])
     :chord(_) => "+"
     :sparkle(_) => "*"
+    :bell => "!"
   }
 }
 

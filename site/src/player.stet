@@ -46,7 +46,7 @@ pub fn play_from_top() {
 pub fn go_to(beat: Size) {
   Speaker.wake()
   take_back()
-  Speaker.play(notes.sounds_at(game.cycle, beat), speaker.now())
+  Speaker.play(notes.sounds_at(game.cycle, game.marks, beat), speaker.now())
   @next_due = speaker.now() + 1m / @tempo
   show(beat)
 }
@@ -62,14 +62,14 @@ pub fn toggle_mute() {
 // The speaker is given each beat early, so that it's exactly on time, but never more than one. If
 // anything changes during the wait, that beat is taken back, so nothing is heard from an old chart.
 task keep_time {
-  restart on @is_playing, @pulse, @upcoming, game.pots
+  restart on @is_playing, @pulse, @upcoming, game.pots, game.marks
 
   take_back()
   if not @is_playing { return }
 
   // After a stall, the rhythm goes on from now, and doesn't rush to catch up.
   @next_due = max(@next_due, speaker.now() + lead)
-  Speaker.play(notes.sounds_at(game.cycle, @upcoming), @next_due)
+  Speaker.play(notes.sounds_at(game.cycle, game.marks, @upcoming), @next_due)
   @is_queued = true
   await sleep(@next_due - speaker.now())
 

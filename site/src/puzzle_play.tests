@@ -85,3 +85,31 @@ test "there are more puzzles after the written ones" {
   tab.click("More")
   expect first_tray.size == 8 and tab.texts(css(".tray li")) != first_tray
 }
+
+test "the chart flags the marked beats, and a bell rings on just those that are hit" {
+  tab = open_puzzle(1)
+  expect tab.texts(css(".beat:has(.clue) small")) == ["3", "6", "10"]
+  expect tab.texts(css(".beat .clue")) == ["TAR", "TEE", "PEA"]
+  expect tab.count(css(".beat .clue.hit")) == 0 and tab.count(css(".geyser")) == 0
+  tab.click("Beat 3 wants TAR, missed")
+  tab.click("Right pot later")
+  wait(2.6s)
+  tab.click("Pause")
+  expect heard() == "TAA PHR OEC TAR+*! PTA OHT TEE+*! PAR+*"
+  expect tab.count(css(".beat .clue.hit")) == 3 and tab.count(css(".geyser")) == 2
+}
+
+test "a mark's letters light up as each pot comes right" {
+  tab = open_puzzle(5)
+  tab.click("Hint")
+  expect tab.texts(css(".mark b")) == ["?OB", "T?N", "AI?", "?IB", "B?T", "TO?"]
+  expect tab.texts(css(".mark .matched.seat-0")) == ["T", "A", "B", "T"]
+  expect tab.count(css(".mark .matched.seat-2")) == 0
+}
+
+test "the chart says when the cycle is too short to reach a mark" {
+  tab = open_puzzle(6)
+  tab.type("Middle pot", "NET")
+  expect tab.texts(css(".out-of-reach"))
+    == ["This cycle is too short to reach the mark on beat 18."]
+}

@@ -1,6 +1,7 @@
 // Which sounds belong to a beat of the chart.
 import ../chart { Chart }
 import ../lexicon
+import ../puzzle { Mark }
 import ../trio { Letters, Seat }
 
 // Each chord is in C major, so that it suits the pentatonic plops under it. Its tones are in
@@ -18,13 +19,14 @@ pub type Sound =
   | plop(seat: Seat, letter: u8, is_accented: Bool)
   | chord(Harmony)
   | sparkle(Harmony)  // A run of chimes, for a word that scores.
+  | bell              // For a marked beat that's hit.
 
 // A word always has the same chord, so a returning word can be known by ear.
 fn harmony_of(word: Letters) -> Harmony {
   Harmony.all[(Int(word[0]) + word[1] / 2 + word[2]) % Harmony.all.size]
 }
 
-pub fn sounds_at(chart: Chart, at: Size) -> List<Sound> {
+pub fn sounds_at(chart: Chart, marks: [Mark], at: Size) -> List<Sound> {
   require at < chart.beats.size
   spec charted = chart.beats[at]
 
@@ -37,9 +39,10 @@ pub fn sounds_at(chart: Chart, at: Size) -> List<Sound> {
 
   claim every later in 3..result.size { result[later] is not :plop(_, _, _) }
 
-  // There's a chord just when the chart shows a word, and a sparkle just when it shows a point.
+  // The chord, the sparkle and the bell sound just when the chart shows a word, a point and a hit.
   claim result.any(sound => sound is :chord(_)) == charted.is_word()
   claim result.any(sound => sound is :sparkle(_)) == (charted.outcome == :fresh)
+  claim result.has(:bell) == marks.any(mark => mark.beat == at and mark.is_hit(chart))
 
   // Whatever the chart says, nonsense never gets a chord and a word never goes without one.
   claim result.any(sound => sound is :chord(_)) == lexicon.is_word(chart.trio.letters_at(at))
@@ -48,6 +51,7 @@ pub fn sounds_at(chart: Chart, at: Size) -> List<Sound> {
   var sounds: List<Sound> = [plop(chart, at, 0), plop(chart, at, 1), plop(chart, at, 2)]
   if beat.is_word() { sounds.push(:chord(harmony_of(beat.letters))) }
   if beat.outcome == :fresh { sounds.push(:sparkle(harmony_of(beat.letters))) }
+  if marks.any(mark => mark.beat == at and mark.is_hit(chart)) { sounds.push(:bell) }
   sounds
 }
 
@@ -59,8 +63,8 @@ fn plop(chart: Chart, at: Size, seat: Seat) -> Sound {
 test "a word's chord comes again with its echo, but its sparkle doesn't" {
   sample = Chart(trio.Trio("bat", "aa", "tent"))
   harmony = harmony_of(lexicon.letters_of("bat"))
-  expect sounds_at(sample, 0)[3..] == [:chord(harmony), :sparkle(harmony)]
-  expect sounds_at(sample, 1).size == 3
-  expect sounds_at(sample, 3)
+  expect sounds_at(sample, [], 0)[3..] == [:chord(harmony), :sparkle(harmony)]
+  expect sounds_at(sample, [], 1).size == 3
+  expect sounds_at(sample, [], 3)
     == [:plop(0, 'b', true), :plop(1, 'a', false), :plop(2, 't', false), :chord(harmony)]
 }

@@ -25,6 +25,8 @@ pub fn render(sound: Sound) -> List<F64> {
     :plop(seat, letter, is_accented) => plop(seat, letter, if is_accented { 0.3 } else { 0.17 })
     :chord(harmony) => sampled(1.7, time => chord(harmony, time))
     :sparkle(harmony) => sampled(1.2, time => sparkle(harmony, time))
+    :bell =>
+      sampled(1.8, time => 0.1 * (chime(hertz(24), 0.45, time) + chime(hertz(31), 0.3, time)))
   }
 }
 

@@ -28,6 +28,8 @@ test "every chord and sparkle is clean" (harmony: Harmony) {
   expect is_clean(:chord(harmony)) and is_clean(:sparkle(harmony))
 }
 
+expect is_clean(:bell)
+
 test "the chord of A minor has A, C and E, and not the notes beside them" {
   samples = render(:chord(:a_minor))
   for pitch in [220.0, 329.63, 523.25] {

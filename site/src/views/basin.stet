@@ -1,10 +1,11 @@
 // The picture of the three pots on one beat.
 import ../chart { Chart }
+import ./geyser { Geyser }
 import ./mud_pot { MudPot }
 import ./scenery { Scenery }
 import ./sky_words { SkyWords }
 
-pub view Basin(chart: Chart, at: Size, pulse: Int) {
+pub view Basin(chart: Chart, at: Size, pulse: Int, is_erupting: Bool) {
   live beat = chart.beats[at]
   live verb = if @beat.is_word() { "spell" } else { "show" }
 
@@ -17,6 +18,9 @@ pub view Basin(chart: Chart, at: Size, pulse: Int) {
     aria-label="The pots {@verb} {@beat.text()}"
   >
     <Scenery/>
+    if is_erupting {
+      for x in [340, 560] { <g transform="translate({x} 228)"><Geyser/></g> }
+    }
     <SkyWords chart={chart} at={at}/>
     if @beat.is_word() {
       <path class="ribbon" d="M230 132q55 -22 110 0t110 0t110 0t110 0"/>

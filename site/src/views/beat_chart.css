@@ -2,11 +2,11 @@ header { display: flex; flex-wrap: wrap; align-items: baseline; gap: 2px 12px; m
 header p { margin: 0; font-size: 0.85rem; color: var(--muted-foreground) }
 header .legend { display: flex; gap: 6px; margin-left: auto }
 .legend b { padding: 0 6px }
-.lockstep { margin: 0 0 6px; font-size: 0.85rem }
+.warning { margin: 0 0 6px; font-size: 0.85rem }
 
 ol {
   display: grid;
-  grid-template-columns: repeat(auto-fill, minmax(28px, 1fr));
+  grid-template-columns: repeat(auto-fit, minmax(28px, 1fr));
   row-gap: 6px;
   margin: 0;
   padding: 0;
@@ -30,3 +30,7 @@ small { font-size: 10px; line-height: 15px; color: var(--muted-foreground) }
 b { height: 16px; border-radius: 5px; font-size: 10px; font-weight: 700; line-height: 16px; letter-spacing: -0.3px; white-space: nowrap }
 .fresh { color: var(--ink); background: var(--gold) }
 .echo { color: var(--gold); box-shadow: inset 0 0 0 1px #ffd76a77 }
+
+.clue { color: var(--mark); box-shadow: inset 0 0 0 1px var(--mark) }
+.clue.hit { color: var(--ink); background: var(--mark) }
+.beat:has(.clue) { background: color-mix(in oklab, var(--mark) 16%, transparent) }

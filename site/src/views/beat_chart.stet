@@ -1,8 +1,9 @@
 // The whole cycle, with a column for each beat and a row for each pot.
 import ../chart { Chart }
 import ../lexicon { capitals }
+import ../puzzle { Mark }
 
-pub view BeatChart(chart: Chart, at: Size, on.pick: Size) {
+pub view BeatChart(chart: Chart, marks: [Mark], at: Size, on.pick: Size) {
   live lengths = chart.trio.pots.map(pot => pot.word.size)
 
   <section class="panel">
@@ -11,11 +12,20 @@ pub view BeatChart(chart: Chart, at: Size, on.pick: Size) {
       <p class="cycle-length">
         "Words of {@lengths[0]}, {@lengths[1]} and {@lengths[2]} letters come round together every {chart.beats.size} beats."
       </p>
-      <p class="legend"><b class="fresh">"scores"</b><b class="echo">"heard again"</b></p>
+      <p class="legend">
+        if not marks.is_empty() { <b class="clue">"marked"</b> }
+        <b class="fresh">"scores"</b>
+        <b class="echo">"repeat"</b>
+      </p>
     </header>
     if not chart.trio.has_different_lengths() {
       <p class="lockstep warning">
         "Words of the same length never drift apart. Try three different lengths."
+      </p>
+    }
+    if marks.first_where(mark => mark.beat >= chart.beats.size) is some(mark) {
+      <p class="out-of-reach warning">
+        "This cycle is too short to reach the mark on beat {mark.beat + 1}."
       </p>
     }
     <ol
@@ -34,17 +44,22 @@ pub view BeatChart(chart: Chart, at: Size, on.pick: Size) {
           aria-selected={index == at}
           on.click={on.pick(index)}
         >
-          <Column chart={chart} index={index}/>
+          <Column chart={chart} marks={marks} index={index}/>
         </li>
       }
     </ol>
   </section>
 }
 
-view Column(chart: Chart, index: Size) {
+view Column(chart: Chart, marks: [Mark], index: Size) {
   beat = chart.beats.get(index) else return
 
   <small>"{index + 1}"</small>
+  if marks.first_where(mark => mark.beat == index) is some(mark) {
+    <b class="clue" class.hit={mark.is_hit(chart)}>{mark.text()}</b>
+  } else if not marks.is_empty() {
+    <b></b>
+  }
   for seat, pot in chart.trio.pots key seat {
     place = pot.place_at(index)
     <span class="cell seat-{seat}" class.first={place == 0} class.last={place == pot.word.size - 1}>

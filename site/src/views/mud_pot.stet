@@ -66,7 +66,7 @@ view Bubble(letter: u8) {
 // The pot's word is set in stones along the front of its bank.
 view Stones(word: Str, lit: Size) {
   for place, letter in word.bytes key place {
-    x = (F64(place) - F64(word.size - 1) / 2.0) * 25.0
+    x = (F64(place) - F64(word.size - 1) / 2.0) * min(25.0, 184.0 / F64(word.size))
     <g class="stone" class.lit={place == lit} transform="translate({x} {45.0 - x * x / 480.0})">
       <circle r="12"/>
       <text y="5">{capitals([letter])}</text>

@@ -18,4 +18,5 @@
   .controls { padding-inline: 3px }
   .control { padding-inline: 3px }
   .control :global(.pot-word) { padding-inline: 0; font: 700 1rem var(--font-sans); letter-spacing: -0.02em }
+  .control select.pot-word { padding-right: 14px; background-position: right 2px center; font-size: 0.85rem }
 }

@@ -16,3 +16,16 @@ nav { display: grid; grid-template-columns: repeat(7, 1fr); gap: 6px }
 footer { display: flex; align-items: center; gap: 6px }
 .progress { flex: 1; font-size: 1rem; font-weight: 700 }
 .solved .progress { color: var(--gold) }
+
+.marks { display: grid; grid-template-columns: repeat(3, 1fr); gap: 6px; margin: 0; padding: 0; list-style: none }
+.mark { display: flex; justify-content: space-between; align-items: baseline; gap: 0; width: 100%; padding: 7px 6px; border: 1px dashed var(--mark); border-radius: 8px; white-space: nowrap }
+.mark small { color: var(--mark); font-size: 0.7rem }
+.mark b { font: 700 0.95rem var(--font-letters) }
+.mark:not(.hit) .matched { color: var(--mud); text-decoration: underline 2px }
+.mark.hit { border-style: solid; background: var(--mark) }
+.mark.hit :is(small, b) { color: var(--ink) }
+
+/* Under the pots, the marks have to be near enough to watch while a pot is nudged. */
+@media (max-width: 1020px) {
+  nav { order: 1 }
+}

@@ -3,31 +3,38 @@ import icons { Icon }
 import widgets/toasts
 import ../game
 import ../lexicon { capitals }
+import ../player
+import ../puzzle { Mark }
 import ../puzzle_book { written_count }
 import ../puzzle_play
 import ./pot_controls
 
 pub view PuzzleCard() {
-  live puzzle = puzzle_play.current
-  live hits = @puzzle.marks.count(mark => mark.is_hit(game.cycle))
+  live current = puzzle_play.current
+  live hits = @current.marks.count(mark => mark.is_hit(game.cycle))
 
   <section class="panel" class.solved={game.is_solved} aria-label="Puzzle" tabindex="-1">
     <Chooser/>
-    <h2>"{puzzle_play.number}. {@puzzle.title}"</h2>
+    <h2>"{puzzle_play.number}. {@current.title}"</h2>
     <p class="muted">
       if puzzle_play.number == 1 {
         "These are the right words, but one pot is out of step. Move its starting beat until every marked beat spells its word."
       } else {
         "Put three of these in the pots, and move their starting beats until every marked beat spells its word."
       }
-      if @puzzle.marks.any(mark => mark.clue.has(none)) { " A ? is any letter that makes a word." }
+      if @current.marks.any(mark => mark.clue.has(none)) {
+        " Each “?” can be any letter that makes a word."
+      }
     </p>
     <ul class="tray" aria-label="Tray">
-      for word in @puzzle.sorted_tray() { <li>{capitals(word)}</li> }
+      for word in @current.sorted_tray() { <li>{capitals(word)}</li> }
+    </ul>
+    <ul class="marks" aria-label="Marked beats">
+      for mark in @current.marks key mark.beat { <li><MarkButton mark={mark}/></li> }
     </ul>
     <footer>
       <p class="progress" role="status">
-        if game.is_solved { "Solved!" } else { "{@hits} of {@puzzle.marks.size} marks hit" }
+        if game.is_solved { "Solved!" } else { "{@hits} of {@current.marks.size} marks hit" }
       </p>
       if game.is_solved {
         <button class="primary small" on.click={open_unsolved(puzzle_play.number + 1)}>
@@ -40,12 +47,35 @@ pub view PuzzleCard() {
         class="ghost icon small"
         aria-label="Start over"
         data-tip="Start over"
-        on.click={game.try_answer(@puzzle.opening())}
+        on.click={game.try_answer(@current.opening())}
       >
         <Icon name={icons.rotate_ccw}/>
       </button>
     </footer>
   </section>
+}
+
+// Each letter of the clue takes its pot's color once that pot says it on the marked beat.
+view MarkButton(mark: Mark) {
+  live is_hit = mark.is_hit(game.cycle)
+  live verdict = if @is_hit { "hit" } else { "missed" }
+  live letters = game.pots.letters_at(mark.beat)
+
+  <button
+    class="plain mark"
+    class.hit={@is_hit}
+    aria-label="Beat {mark.beat + 1} wants {mark.text()}, {@verdict}"
+    on.click={if mark.beat < game.cycle.beats.size { player.go_to(mark.beat) }}
+  >
+    <small>"beat {mark.beat + 1}"</small>
+    <b>
+      for seat, letter in mark.clue key seat {
+        <span class="seat-{seat}" class.matched={letter == @letters[seat]}>
+          {capitals([letter else '?'])}
+        </span>
+      }
+    </b>
+  </button>
 }
 
 view Chooser() {

@@ -9,7 +9,8 @@ label span { min-width: 5.4rem; text-align: right; white-space: nowrap }
 @media (max-width: 700px) {
   .transport { padding: 10px; column-gap: 4px }
   .play { width: 6rem }
-  .counter { font-size: 0.85rem }
+  .counter { flex: 1 }
+  .overview { display: none }
   label { order: 1; flex-basis: 100% }
   input { flex: 1 }
 }
