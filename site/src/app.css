@@ -1,9 +1,11 @@
 .page { max-width: 1360px; margin: 0 auto; padding: 12px 20px 32px }
 
-header { display: flex; flex-wrap: wrap; align-items: center; gap: 8px 16px; margin-bottom: 12px }
+header { display: flex; flex-wrap: wrap; align-items: center; gap: 4px; margin-bottom: 12px }
 hgroup { flex: 1 1 20rem }
 h1 { font-size: 1.7rem; line-height: 1.15; color: var(--gold) }
 hgroup p { margin: 0; font-size: 0.9rem }
+header :global([role="tablist"]) { margin-right: auto; padding-right: 12px; border: 0; box-shadow: none }
+header :global([role="tab"]) { font-size: 1.05rem; font-weight: 700 }
 
 .stage { background: var(--card); border: 1px solid var(--border); border-radius: 16px; overflow: hidden }
 

@@ -12,6 +12,7 @@ import ./views/puzzle_card { PuzzleCard }
 import ./views/score_card { ScoreCard }
 import ./views/transport { Transport }
 import ./views/vocabulary { Vocabulary }
+import ./views/word_list { WordList }
 
 with Speaker = WebAudio {}
 
@@ -31,6 +32,7 @@ view Page() {
       >
         view label(mode) { {mode.label} }
       </tabs.Tabs>
+      <WordList/>
     </header>
     <main><tabs.Panel id="modes"><Board/></tabs.Panel></main>
     <toasts.ToastList/>

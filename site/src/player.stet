@@ -1,6 +1,7 @@
 // Plays the chart, a beat at a time.
 import ./audio/notes
 import ./audio/speaker { Speaker }
+import ./collection
 import ./game
 
 // In beats a minute.
@@ -87,4 +88,5 @@ fn take_back() {
 fn show(beat: Size) {
   @sounded = beat
   @pulse += 1
+  collection.hear(game.cycle.beats[beat])
 }
