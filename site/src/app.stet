@@ -4,9 +4,11 @@ import widgets/tooltips
 import ./audio/speaker { Speaker }
 import ./audio/web_audio { WebAudio }
 import ./game
+import ./keys
 import ./player
 import ./views/basin { Basin }
 import ./views/beat_chart { BeatChart }
+import ./views/help { Help }
 import ./views/pot_controls { PotControls }
 import ./views/puzzle_card { PuzzleCard }
 import ./views/score_card { ScoreCard }
@@ -17,7 +19,7 @@ import ./views/word_list { WordList }
 with Speaker = WebAudio {}
 
 view Page() {
-  <div class="page dark">
+  <div class="page dark" on.keydown={keys.press(event)}>
     <header>
       <hgroup>
         <h1>"Mud Pots Spell Together"</h1>
@@ -33,6 +35,7 @@ view Page() {
         view label(mode) { {mode.label} }
       </tabs.Tabs>
       <WordList/>
+      <Help/>
     </header>
     <main><tabs.Panel id="modes"><Board/></tabs.Panel></main>
     <toasts.ToastList/>
@@ -65,6 +68,7 @@ view Board() {
       chart={game.cycle}
       marks={game.marks}
       at={player.position}
+      on.toggle={player.toggle()}
       on.pick={player.go_to(value)}
     />
   </div>

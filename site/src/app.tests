@@ -19,3 +19,19 @@ test "the pots play and stop through the real speaker" {
   tab.click("Pause")
   expect tab.is_visible("Beat 4 of 60")
 }
+
+test "the longest cycle and the puzzles both fit a small phone" {
+  tab = open_tab("/?pots=broth.1-sequoia.1-drumbeat.1")
+  tab.resize(340, 700)
+  expect tab.count(css(".beat")) == 280 and tab.count(css("td .word")) == 65
+  expect not tab.overflows_horizontally(css("html"))
+  tab.click("Puzzles")
+  expect not tab.overflows_horizontally(css("html"))
+}
+
+test "random clicking and typing breaks nothing" {
+  set_time_limit(3m)
+  tab = open_tab("/")
+  tab.click(each("Free play", "Puzzles"))
+  tab.run_random_steps(40)
+}

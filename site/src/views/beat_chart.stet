@@ -3,8 +3,10 @@ import ../chart { Chart }
 import ../lexicon { capitals }
 import ../puzzle { Mark }
 
-pub view BeatChart(chart: Chart, marks: [Mark], at: Size, on.pick: Size) {
+pub view BeatChart(chart: Chart, marks: [Mark], at: Size, on.pick: Size, on.toggle) {
   live lengths = chart.trio.pots.map(pot => pot.word.size)
+
+  fn step(beats: Int) { on.pick((at + beats).floor_mod(chart.beats.size)) }
 
   <section class="panel">
     <header>
@@ -34,6 +36,9 @@ pub view BeatChart(chart: Chart, marks: [Mark], at: Size, on.pick: Size) {
       aria-orientation="horizontal"
       aria-activedescendant="beat-{at + 1}"
       tabindex="0"
+      on.keydown.left.prevent={step(-1)}
+      on.keydown.right.prevent={step(1)}
+      on.keydown.space.prevent={on.toggle()}
     >
       for index, beat in chart.beats key index {
         <li

@@ -1,0 +1,22 @@
+// The keyboard shortcuts that work anywhere on the page.
+import widgets/shortcuts { Command }
+import ./player
+
+pub type Shortcut = play | rewind | mute
+
+pub live commands: List<Command<Shortcut>> = [
+  Command { id: :play, label: "Play or pause", keys: "p" },
+  Command { id: :rewind, label: "Back to beat 1", keys: "r" },
+  Command { id: :mute, label: "Mute", keys: "m" },
+]
+
+var listener = shortcuts.Listener()
+
+pub fn press(event: KeyEvent) {
+  shortcut = @listener.press(event, @commands) else return
+  match shortcut {
+    :play => player.toggle()
+    :rewind => player.rewind()
+    :mute => player.toggle_mute()
+  }
+}

@@ -1,0 +1,35 @@
+import test_tabs { css, open_tab, wait }
+import ./audio/speaker { Speaker }
+import ./listening { Ear, heard }
+
+with test_tabs, Speaker = Ear {}
+
+test "the keys do what the instructions say" {
+  tab = open_tab("/")
+  tab.click("How to play")
+  expect tab.texts(css("dl.shortcuts")) == ["Play or pause P Back to beat 1 R Mute M"]
+  tab.click("Close")
+  tab.press("p")
+  wait(600ms)
+  tab.press("p")
+  expect heard() == "MOM+* WAU"
+  tab.press("r")
+  tab.press("m")
+  expect tab.is_visible("Beat 1 of 60") and tab.attribute("Mute", "aria-pressed") == "true"
+}
+
+test "typing a word sets off no shortcuts" {
+  tab = open_tab("/")
+  tab.type("Left pot", "ramp")
+  wait(1s)
+  expect heard() == "" and tab.attribute("Mute", "aria-pressed") == "false"
+}
+
+test "in the chart, the arrows step around the cycle and Space plays" {
+  tab = open_tab("/")
+  tab.click(css("#beat-1"))
+  for key in ["left", "right", "right", "space"] { tab.press(key) }
+  wait(200ms)
+  tab.press("space")
+  expect heard() == "MOM+* RSD MOM+* WAU ASD"
+}

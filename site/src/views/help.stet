@@ -1,0 +1,41 @@
+// A button that opens the instructions.
+import icons { Icon }
+import widgets/dialog
+import widgets/shortcuts
+import ../keys
+
+pub view Help() {
+  var is_open = false
+
+  <button
+    class="ghost icon"
+    aria-label="How to play"
+    data-tip="How to play"
+    on.click={@is_open = true}
+  >
+    <Icon name={icons.circle_question_mark}/>
+  </button>
+  if @is_open {
+    <dialog.Dialog aria-label="Instructions" on.close={@is_open = false}>
+      <h2 tabindex="-1" autofocus>"How to play"</h2>
+      <p>
+        "Give each pot a word of 2 to 8 letters. It plops one letter a beat, over and over. "
+        "When the three letters read across as a word from the word list, the pots sing a chord."
+      </p>
+      <p>
+        <b>"In free play, "</b>
+        "each different word scores once a cycle. Vowels do well in the middle pot. "
+        "Lengths that share no factor, such as 3, 4 and 5, bring round every mix of their letters, "
+        "so starting beats change only the rhythm. With lengths such as 4 and 6, they change the words too."
+      </p>
+      <p>
+        <b>"In a puzzle, "</b>
+        "some beats are marked, and three of the words on offer can hit them all. "
+        "A clue's letter is underlined once its pot says it on the right beat."
+      </p>
+      <p>"Click any beat of the chart to hear it. There, the arrow keys step and Space plays."</p>
+      <shortcuts.Sheet commands={keys.commands}/>
+      <footer><button on.click={@is_open = false}>"Close"</button></footer>
+    </dialog.Dialog>
+  }
+}
