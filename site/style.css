@@ -31,6 +31,7 @@
   border-radius: 16px;
   padding: 14px 16px;
   min-width: 0;
+  contain: content;
 }
 
 .panel h2 { font-size: 1.2rem; margin: 0 }

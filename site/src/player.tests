@@ -74,3 +74,13 @@ fn gaps() -> List<Duration> {
   beats = recording()
   List.filled_by(beats.size - 1, order => beats[order + 1].at - beats[order].at)
 }
+
+test "the sky keeps the latest words of a long cycle" {
+  tab = open_tab("/?pots=broth.1-sequoia.1-drumbeat.1")
+  tab.type("Tempo", "300")
+  tab.click(css("#beat-260"))
+  tab.click("Play")
+  wait(4s)
+  expect tab.is_visible("Beat 280 of 280") and tab.is_visible("65 so far this cycle")
+  expect tab.texts(css(".sky-word")) == tab.texts(css("td .word"))[47..]
+}

@@ -23,10 +23,9 @@ table manner_of(letter: u8) -> Manner {
 pub fn render(sound: Sound) -> List<F64> {
   match sound {
     :plop(seat, letter, is_accented) => plop(seat, letter, if is_accented { 0.3 } else { 0.17 })
-    :chord(harmony) => sampled(1.7, time => chord(harmony, time))
-    :sparkle(harmony) => sampled(1.2, time => sparkle(harmony, time))
-    :bell =>
-      sampled(1.8, time => 0.1 * (chime(hertz(24), 0.45, time) + chime(hertz(31), 0.3, time)))
+    :chord(harmony) => chord(harmony.tones.map(hertz))
+    :sparkle(harmony) => chimes(harmony.tones.map(tone => hertz(tone + 12)), 0.18)
+    :bell => chimes([hertz(24), hertz(31)], 0.4)
   }
 }
 
@@ -74,28 +73,29 @@ fn vowel(pitch: F64, resonance: F64, time: F64) -> F64 {
 }
 
 // Each tone is hummed by two voices that are slightly apart, as a choir's are.
-fn chord(harmony: Harmony, time: F64) -> F64 {
-  voices = harmony.tones.sum(tone => {
-    phase = tau * hertz(tone) * time
-    (phase + 0.8 * phase.sin()).sin() + 0.5 * (phase * 1.004).sin()
+fn chord(pitches: [F64]) -> List<F64> {
+  sampled(1.7, time => {
+    voices = pitches.sum(pitch => {
+      phase = tau * pitch * time
+      (phase + 0.8 * phase.sin()).sin() + 0.5 * (phase * 1.004).sin()
+    })
+
+    0.075 * voices * envelope(0.025, 0.5, time)
   })
-
-  0.075 * voices * envelope(0.025, 0.5, time)
 }
 
-fn sparkle(harmony: Harmony, time: F64) -> F64 {
-  var total = 0.0
-  for order, tone in harmony.tones {
-    total += chime(hertz(tone + 12), 0.2, time - 0.055 * F64(order))
-  }
+// The chimes are struck one after another, and each one's bright overtone dies away first.
+fn chimes(pitches: [F64], decay: F64) -> List<F64> {
+  sampled(5.0 * decay, time => {
+    var total = 0.0
+    for order, pitch in pitches {
+      level = envelope(0.002, decay, time - 0.055 * F64(order))
+      phase = tau * pitch * time
+      total += level * (phase.sin() + 0.3 * level * level * (4.0 * phase).sin())
+    }
 
-  0.09 * total
-}
-
-fn chime(pitch: F64, decay: F64, time: F64) -> F64 {
-  phase = tau * pitch * time
-  phase.sin() * envelope(0.002, decay, time)
-    + 0.3 * (4.0 * phase).sin() * envelope(0.002, decay / 4.0, time)
+    0.09 * total
+  })
 }
 
 // The basin's answer to a single click, which is noise that dies away and grows duller.

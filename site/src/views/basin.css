@@ -6,6 +6,10 @@
   font-weight: 700;
   text-anchor: middle;
   user-select: none;
+
+  /* The picture moves all the time, and this keeps the rest of the page from being redrawn with it. */
+  contain: strict;
+  will-change: transform;
 }
 
 .ribbon { fill: none; stroke: var(--gold); stroke-width: 4; filter: drop-shadow(0 0 7px var(--gold)) }

@@ -15,7 +15,7 @@ ol {
   user-select: none;
 }
 
-.beat { display: grid; grid-template-columns: minmax(0, 1fr); gap: 2px; padding-bottom: 2px; border-radius: 6px; cursor: pointer }
+.beat { display: grid; grid-template-columns: minmax(0, 1fr); gap: 2px; padding-bottom: 2px; border-radius: 6px; cursor: pointer; contain: layout }
 .beat:hover { background: #ffffff14 }
 .beat[aria-selected="true"] { background: #ffffff24; box-shadow: 0 0 0 2px #fff6ea; z-index: 1 }
 

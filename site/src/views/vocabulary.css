@@ -4,4 +4,6 @@
 .entries :global(td) { height: auto; padding-block: 5px }
 .entries :global(tr:has(.now)) { --row-background: #4a3a2e }
 .word { font: 700 0.9rem var(--font-letters); color: var(--gold); text-decoration: none }
-.when { position: relative; min-width: 9rem }
+
+/* A playhead that's scrolled out of sight then costs nothing to move. */
+.when { width: 9rem; height: 18px; margin-left: auto; padding-inline: 2px; contain: strict; content-visibility: auto }
