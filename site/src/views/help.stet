@@ -26,7 +26,7 @@ pub view Help() {
         <b>"In free play, "</b>
         "each different word scores once a cycle. Vowels do well in the middle pot. "
         "Lengths that share no factor, such as 3, 4 and 5, bring round every mix of their letters, "
-        "so starting beats change only the rhythm. With lengths such as 4 and 6, they change the words too."
+        "so starting beats change only the rhythm. With lengths such as 4 and 6, they can change the words too."
       </p>
       <p>
         <b>"In a puzzle, "</b>

@@ -69,3 +69,19 @@ test "the playhead stays in a cycle that has become shorter" {
   fill_pots(tab, "bat", "aa", "tent")
   expect tab.is_visible("Beat 11 of 12") and tab.is_visible(role(:img, "The pots show AAN"))
 }
+
+test "typing in a field that has just been entered replaces its word" {
+  tab = open_tab("/")
+  tab.focus("Right pot")
+  for key in ["o", "x", "enter"] { tab.press(key) }
+  expect tab.value("Right pot") == "ox"
+}
+
+test "a refusal doesn't move the buttons under the field" {
+  tab = open_tab("/")
+  before = tab.bounding_box("Left pot later")
+  tab.type("Left pot", "x")
+  tab.click("Left pot later")
+  expect tab.is_visible("Use at least 2 letters.") and left_row(tab) == "RMWARM"
+  expect tab.bounding_box("Left pot later") == before
+}

@@ -5,5 +5,5 @@
 .entries :global(tr:has(.now)) { --row-background: #4a3a2e }
 .word { font: 700 0.9rem var(--font-letters); color: var(--gold); text-decoration: none }
 
-/* A playhead that's scrolled out of sight then costs nothing to move. */
-.when { width: 9rem; height: 18px; margin-left: auto; padding-inline: 2px; contain: strict; content-visibility: auto }
+/* With a fixed size, the table isn't laid out again whenever the playheads move. */
+.when { width: 9rem; height: 18px; margin-left: auto; padding-inline: 2px; contain: strict }

@@ -1,4 +1,5 @@
 // A field for a pot's word. The pot goes on saying its old word until the new one is entered.
+import browser
 import widgets/combobox
 import ../lexicon { capitals }
 import ../pantry { Problem }
@@ -49,6 +50,7 @@ pub view WordField(pots: Trio, seat: Seat, label: Str, on.enter: Word) {
         @draft = value
         @problem = none
       }
+      on.focus={select_all(event.handle)}
       on.pick={enter(value.word)}
     >
       view row(option) {
@@ -61,4 +63,9 @@ pub view WordField(pots: Trio, seat: Seat, label: Str, on.enter: Word) {
       <small class="danger" role="alert">{problem.message}</small>
     }
   </form>
+}
+
+// A new word nearly always replaces the old one whole.
+fn select_all(focus: EventHandle) {
+  if browser.event_of(focus)?.target?.as<HTMLInputElement>() is some(field) { field.select() }
 }
