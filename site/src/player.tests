@@ -14,6 +14,9 @@ test "the page is silent until Play is pressed, and again after Pause" {
   expect heard() == "MOM+* WAU ASD RIM+*"
   expect tab.is_visible("Beat 4 of 60") and tab.is_visible(role(:img, "The pots spell RIM"))
   expect tab.texts(css(".sky-word")) == ["MOM", "RIM"]
+  expect tab.texts(css(".letter")) == ["R", "I", "M"]
+  expect tab.texts(css(".stone.lit")) == ["R", "I", "M"]
+  expect tab.attribute(css(".overview .playhead"), "d") == "M3.5 0v10"
 }
 
 test "pausing neither repeats a beat nor skips one" {

@@ -113,3 +113,31 @@ test "the chart says when the cycle is too short to reach a mark" {
   expect tab.texts(css(".out-of-reach"))
     == ["This cycle is too short to reach the mark on beat 18."]
 }
+
+test "a puzzle that's partly right counts its hits, and earns no medal" {
+  tab = open_puzzle(1)
+  tab.click("Right pot earlier")
+  tab.click("Right pot earlier")
+  tab.click("Right pot earlier")
+  expect tab.is_visible("1 of 3 marks hit") and tab.is_visible("Beat 3 wants TAR, hit")
+  expect tab.texts(css(".beat .clue.hit")) == ["TAR"] and tab.is_visible("Puzzle 1, not solved")
+}
+
+test "changing games while playing goes on from the other game's first beat" {
+  tab = open_tab("/")
+  tab.click("Play")
+  wait(600ms)
+  tab.click("Puzzles")
+  wait(400ms)
+  tab.click("Pause")
+  expect heard() == "MOM+* WAU PHC"
+}
+
+test "saved pots that aren't from the tray are set aside, and their medal is kept" {
+  tab = open_puzzle(1)
+  tab.click("Right pot later")
+  saved = tab.stored(:local, "puzzles") else panic("nothing was saved")
+  tab.store(:local, "puzzles", saved.replace("crater", "geyser"))
+  expect words(tab) == "pot heat crater" and tab.is_visible("0 of 3 marks hit")
+  expect tab.is_visible("Puzzle 1, solved")
+}
