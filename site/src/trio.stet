@@ -97,9 +97,10 @@ fn least_common_multiple(a: Length, b: Length, c: Length) -> Size {
 pub proof fn cycle_repeats(trio: Trio, beat: Size) {
   claim trio.letters_at(beat) == trio.letters_at(beat % trio.cycle())
 
-  pot_repeats(trio.pots[0], trio.cycle(), beat)
-  pot_repeats(trio.pots[1], trio.cycle(), beat)
-  pot_repeats(trio.pots[2], trio.cycle(), beat)
+  // Each pot's word fits into the cycle a whole number of times.
+  prove every pot in trio.pots { pot.letter_at(beat) == pot.letter_at(beat % trio.cycle()) } by {
+    pot_repeats(pot, trio.cycle(), beat)
+  }
 }
 
 proof fn pot_repeats(pot: Pot, cycle: Size, beat: Size) {
@@ -111,7 +112,5 @@ proof fn pot_repeats(pot: Pot, cycle: Size, beat: Size) {
 
 proof fn skips_whole_words(length: Length, cycle: Size, beat: Size, lead: Size) {
   require cycle > 0 and cycle % length == 0
-  claim (beat + lead) % length == (beat % cycle + lead) % length by { cases length }
-
-  prove beat == beat / cycle * (cycle / length) * length + beat % cycle
+  claim (beat + lead) % length == (beat % cycle + lead) % length
 }
