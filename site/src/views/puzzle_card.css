@@ -17,7 +17,7 @@ footer { display: flex; align-items: center; gap: 6px }
 .progress { flex: 1; font-size: 1rem; font-weight: 700 }
 .solved .progress { color: var(--gold) }
 
-.marks { display: grid; grid-template-columns: repeat(3, 1fr); gap: 6px; margin: 0; padding: 0; list-style: none }
+.marks { display: grid; grid-template-columns: repeat(auto-fill, minmax(5.6rem, 1fr)); gap: 6px; margin: 0; padding: 0; list-style: none }
 .mark { display: flex; justify-content: space-between; align-items: baseline; gap: 0; width: 100%; padding: 7px 6px; border: 1px dashed var(--mark); border-radius: 8px; white-space: nowrap }
 .mark small { color: var(--mark); font-size: 0.7rem }
 .mark b { font: 700 0.95rem var(--font-letters) }
