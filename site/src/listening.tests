@@ -4,34 +4,41 @@ import ./audio/notes { Sound }
 import ./audio/speaker { Speaker }
 import ./lexicon
 
-pub data Ear {}
+with Speaker = Ear {}
+
+pub data Heard { sounds: List<Sound>, at: Duration, is_cut_off: Bool = false }
+
+// A speaker whose sounds take `lag` to arrive. Silencing one that has set out only cuts it off.
+pub data Ear { lag: Duration = 0s, beats: List<Heard> = [] }
 
 pub Ear is Speaker {
   fn wake(self) {}
-  fn play(self, _sounds: List<Sound>, _at: Duration) {}
-  fn cancel(self) {}
+
+  fn play(edit self, sounds: List<Sound>, at: Duration) {
+    @beats.push(Heard { sounds, at: max(at, speaker.now() + @lag) })
+  }
+
+  fn cancel(edit self) {
+    beat = @beats.pop() else return
+    if beat.at < speaker.now() + @lag { @beats.push(Heard { ..beat, is_cut_off: true }) }
+  }
+
   fn set_muted(self, _is_muted: Bool) {}
 }
 
-pub data Heard { sounds: List<Sound>, at: Duration }
+// Each beat that has reached the ear so far.
+pub fn recording() -> List<Heard> { Speaker.beats.filter(beat => beat.at <= speaker.now()) }
 
-// Each beat that the speaker was given and that wasn't taken back. While the pots are playing, the
-// last of these is still to come, so pause them first.
-pub fn recording() -> List<Heard> {
-  plays = Speaker.play.calls
-  var beats = List<Heard>()
-  for order, play in plays {
-    next = plays.get(order + 1)?.start_index else Int.max_value()
-    if Speaker.cancel.calls.any(cancel => play.start_index < cancel.start_index < next) { continue }
-    beats.push(Heard { sounds: play.args.sounds, at: play.args.at })
-  }
-
-  beats
+pub fn gaps() -> List<Duration> {
+  beats = recording()
+  List.filled_by(beats.size - 1, order => beats[order + 1].at - beats[order].at)
 }
 
 // The recording as text, such as "BAT+* AAE BAT+", where + is a chord, * a sparkle and ! a bell.
-pub fn heard() -> Text {
-  recording().map(beat => beat.sounds.map(transcribe).join("")).join(" ")
+pub fn heard() -> Text { recording().map(beat => beat.text()).join(" ") }
+
+pub fn Heard.text(self) -> Text {
+  @sounds.map(transcribe).join("") + if @is_cut_off { "(cut off)" } else { "" }
 }
 
 fn transcribe(sound: Sound) -> Text {

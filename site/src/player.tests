@@ -1,5 +1,5 @@
 import test_tabs { css, open_tab, role, wait }
-import ./listening { Ear, heard, recording }
+import ./listening { Ear, gaps, heard }
 
 with test_tabs, Speaker = Ear {}
 
@@ -71,11 +71,6 @@ test "Mute silences the speaker, and a second press brings it back" {
   expect tab.attribute("Mute", "aria-pressed") == "true"
   tab.click("Mute")
   expect Speaker.set_muted.calls.map(call => call.args.is_muted) == [true, false]
-}
-
-fn gaps() -> List<Duration> {
-  beats = recording()
-  List.filled_by(beats.size - 1, order => beats[order + 1].at - beats[order].at)
 }
 
 test "the sky keeps the latest words of a long cycle" {

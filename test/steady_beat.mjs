@@ -1,0 +1,92 @@
+#!/usr/bin/env node
+// Nudges a pot of the built page in Chromium, and watches what Web Audio is told to start and stop.
+// Only this tries the real speaker's judgment of what's too late to change.
+import assert from "node:assert/strict"
+import { runInPage, until } from "./support/page.mjs"
+
+// This runs in the page. Its times are in milliseconds, on the audio clock.
+async function nudge({ lag, pauses }) {
+  const timestamp = AudioContext.prototype.getOutputTimestamp
+  AudioContext.prototype.getOutputTimestamp = function () {
+    const { contextTime, performanceTime } = timestamp.call(this)
+    return { contextTime: Math.max(contextTime - lag / 1000, 0), performanceTime }
+  }
+
+  let context
+  let cutOff = 0
+  const starts = new Map()
+  const { start, stop } = AudioBufferSourceNode.prototype
+  AudioBufferSourceNode.prototype.start = function (when) {
+    context = this.context
+    starts.set(this, 1000 * Math.max(when, context.currentTime))
+    start.call(this, when)
+  }
+  AudioBufferSourceNode.prototype.stop = function () {
+    stop.call(this)
+    if (starts.get(this) < 1000 * context.currentTime) cutOff++
+    else starts.delete(this)
+  }
+
+  await until("the page", () => document.querySelector(".play"))
+  const shown = []
+  new MutationObserver(() => {
+    const { contextTime, performanceTime } = context.getOutputTimestamp()
+    shown.push({
+      at: 1000 * contextTime + performance.now() - performanceTime,
+      origin: performanceTime - 1000 * contextTime,
+      number: Number(document.querySelector(".beat[aria-selected=true] small").textContent),
+      letter: document.querySelector(".letter").textContent,
+      isWord: document.querySelector(".singing") !== null,
+    })
+  }).observe(document.querySelector(".pot"), { childList: true })
+
+  document.querySelector(".play").click()
+  await until("the first beat", () => shown.length > 0)
+  let due = performance.now()
+  for (const pause of pauses) {
+    due += pause
+    await new Promise(resolve => setTimeout(resolve, due - performance.now()))
+    document.querySelector("[aria-label='Left pot later']").click()
+  }
+
+  const count = shown.length + 2
+  await until("two more beats", () => shown.length >= count)
+
+  // A beat's sounds start together, and the first is the left pot's plop.
+  const beats = []
+  const buffers = [...starts.keys()].map(source => source.buffer)
+  for (const [source, at] of [...starts].sort((a, b) => a[1] - b[1])) {
+    if (at - beats.at(-1)?.at < 15) beats.at(-1).sounds++
+    else beats.push({ at, sounds: 1, plop: buffers.indexOf(source.buffer) })
+  }
+
+  return { cutOff, beats, shown, startsOn: document.querySelector(".start").textContent }
+}
+
+// The slow clicks fall on every part of a beat, and then there are 121 in four seconds.
+const pauses = [...Array(12).fill(433), ...Array(121).fill(33)]
+
+for (const lag of [0, 200, 450]) {
+  const { cutOff, beats, shown, startsOn } = await runInPage(nudge, { lag, pauses })
+  assert.equal(cutOff, 0, `With ${lag} ms of added lag, ${cutOff} sounds were cut off.`)
+  assert.equal(startsOn, "starts on beat 3")
+
+  // On a busy machine the audio clock loses time, which the page is right to make up.
+  const origins = shown.map(picture => picture.origin)
+  const lost = Math.max(...origins) - Math.min(...origins)
+
+  const letters = new Map()
+  for (const [order, picture] of shown.entries()) {
+    const beat = beats[order]
+    const gap = beats[order + 1].at - beat.at
+    const which = `With ${lag} ms of added lag, beat ${order + 1}`
+    assert(Math.abs(gap - 400) <= 1 + lost, `${which} lasted ${gap} ms.`)
+    assert(picture.at >= beat.at - 5 - lost, `${which} was shown before it was heard.`)
+    assert.equal(picture.number, order % 60 + 1, `${which} was shown out of turn.`)
+    assert.equal(picture.isWord, beat.sounds > 3, `${which} had the wrong chord.`)
+    assert.equal(picture.letter, letters.get(beat.plop) ?? picture.letter, `${which} had the wrong plop.`)
+    letters.set(beat.plop, picture.letter)
+  }
+
+  console.log(`With ${lag} ms of added lag, ${shown.length} beats were steady to ${(1 + lost).toFixed(0)} ms.`)
+}
