@@ -1,7 +1,10 @@
 // Changing the pots while they play.
 import test_tabs { BrowserTab, css, open_tab, wait }
 import ./audio/speaker { Speaker }
+import ./lexicon { capitals }
+import ./link
 import ./listening { Ear, gaps, heard, recording }
+import ./trio { Seat, Trio }
 
 with test_tabs, Speaker = Ear {}
 
@@ -95,4 +98,97 @@ test "a change while paused is drawn at once, and makes no sound" {
   expect shown(tab) == "ROM" and tab.is_visible("Beat 1 of 60")
   wait(2s)
   expect heard() == ""
+}
+
+type Change = arrow(Seat) | word(Seat, choice: u8) | suggested | taken_back
+type Pause = Int where 0 <= it < 60
+type Steps = List<(Pause, Change)> where 1 <= it.size <= 8
+
+// Each game has its own ways to choose a word, to be given some, and to go back.
+fn make(tab: BrowserTab, change: Change, is_puzzle: Bool) {
+  match change {
+    :arrow(seat) => {
+      before = asked_for(tab).pots[seat]
+      tab.click(css(".control.seat-{seat} [aria-label$=later]"))
+      expect asked_for(tab).pots[seat].start == (before.start + 1) % before.word.size
+    }
+    :word(seat, choice) => {
+      word = ["eel", "frog", "otter", "ripple"][choice % 4]
+      tab.type(css(".control.seat-{seat} .pot-word"), capitals(word))
+      if not is_puzzle { tab.press("enter") }
+      expect asked_for(tab).pots[seat].word == word
+    }
+    :suggested => click_if_offered(tab, if is_puzzle { "Hint" } else { "Surprise me" })
+    :taken_back => if is_puzzle { tab.click("Start over") } else { click_if_offered(tab, "Undo") }
+  }
+}
+
+fn click_if_offered(tab: BrowserTab, label: Str) {
+  button = css("button:enabled", text: label)
+  if tab.count(button) > 0 { tab.click(button) }
+}
+
+// The pots as their controls have them.
+fn asked_for(tab: BrowserTab) -> Trio {
+  starts = tab.texts(css(".start")).map(text => text.replace("starts on beat ", ""))
+  pots = trio.seats.map(seat => "{tab.value(css(".seat-{seat} .pot-word"))}.{starts[seat]}")
+  link.decode(pots.join("-")) else panic("the controls can't be read")
+}
+
+fn expect_drawn(tab: BrowserTab, pots: Trio) {
+  columns = List.filled_by(pots.cycle(), beat => capitals(pots.letters_at(beat)))
+  expect tab.texts(css(".cell")).join("") == columns.join("")
+}
+
+data Asked { pots: Trio, at: Duration }
+
+// A change that's this far ahead of the output's lag is surely in time.
+const ample = 60ms
+
+test "every beat is heard once, on time and as it's shown, however the pots are changed" (
+  steps: Steps,
+  is_puzzle: Bool,
+  pace: u8,
+) with Speaker = Ear { lag: each(0ms, 200ms, 500ms) } {
+  set_time_limit(5m)
+  tempo = [150, 300, 60][pace % 3]
+  tab = open_tab("/")
+  if is_puzzle {
+    tab.click("Puzzles")
+    tab.click("Puzzle 3, not solved")
+  }
+
+  tab.type("Tempo", "{tempo}")
+  var history: List<Asked> = [Asked { pots: asked_for(tab), at: speaker.now() }]
+  start_playing(tab)
+  var due = speaker.now() + 1m / tempo, beat = 0, solutions = 0
+
+  // The last step only listens.
+  for (pause, change) in steps.map(step => (step.0 * 10ms, some(step.1))) + [(2.6s, none)] {
+    until = speaker.now() + pause
+    while due <= until {
+      wait(due - speaker.now())
+      expect recording().last().map(it => (it.text(), it.at)) == some((shown(tab), due))
+
+      // It's the next beat of the latest pots that came in time, or a solved puzzle's first.
+      number = tab.texts(css(".beat[aria-selected=true] small"))[0].to_int() else panic("no number")
+      latest = history.count(asked => asked.at + Speaker.lag + ample <= due) - 1
+      expect history[latest..].any(asked => {
+        shown(tab).starts_with(capitals(asked.pots.letters_at(number - 1)))
+          and (number - 1 == (beat + 1) % asked.pots.cycle() or (number == 1 and solutions > 0))
+      })
+
+      beat = number - 1
+      due += 1m / tempo
+    }
+
+    wait(until - speaker.now())
+    make(tab, change else break, is_puzzle)
+    history.push(Asked { pots: asked_for(tab), at: until })
+    solutions += tab.count(css(".solved"))
+    if until + Speaker.lag + ample <= due { expect_drawn(tab, asked_for(tab)) }
+  }
+
+  expect_steady(1m / tempo)
+  expect_drawn(tab, history[history.size - 1].pots)
 }
