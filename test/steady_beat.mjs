@@ -5,7 +5,11 @@ import assert from "node:assert/strict"
 import { runInPage, until } from "./support/page.mjs"
 
 // This runs in the page. Its times are in milliseconds, on the audio clock.
-async function nudge({ lag, pauses }) {
+async function nudge({ lag, latencyHint, pauses }) {
+  window.AudioContext = class extends AudioContext {
+    constructor() { super({ latencyHint }) }
+  }
+
   const timestamp = AudioContext.prototype.getOutputTimestamp
   AudioContext.prototype.getOutputTimestamp = function () {
     const { contextTime, performanceTime } = timestamp.call(this)
@@ -66,9 +70,11 @@ async function nudge({ lag, pauses }) {
 // The slow clicks fall on every part of a beat, and then there are 121 in four seconds.
 const pauses = [...Array(12).fill(433), ...Array(121).fill(33)]
 
-for (const lag of [0, 200, 450]) {
-  const { cutOff, beats, shown, startsOn } = await runInPage(nudge, { lag, pauses })
-  assert.equal(cutOff, 0, `With ${lag} ms of added lag, ${cutOff} sounds were cut off.`)
+// A latency hint gives a real lag, of about three times as much, and a coarse audio clock.
+for (const output of [{ lag: 0 }, { lag: 200 }, { lag: 470 }, { lag: 0, latencyHint: 0.15 }]) {
+  const name = `With ${JSON.stringify(output)}`
+  const { cutOff, beats, shown, startsOn } = await runInPage(nudge, { ...output, pauses })
+  assert.equal(cutOff, 0, `${name}, ${cutOff} sounds were cut off.`)
   assert.equal(startsOn, "starts on beat 3")
 
   // On a busy machine the audio clock loses time, which the page is right to make up.
@@ -79,7 +85,7 @@ for (const lag of [0, 200, 450]) {
   for (const [order, picture] of shown.entries()) {
     const beat = beats[order]
     const gap = beats[order + 1].at - beat.at
-    const which = `With ${lag} ms of added lag, beat ${order + 1}`
+    const which = `${name}, beat ${order + 1}`
     assert(Math.abs(gap - 400) <= 1 + lost, `${which} lasted ${gap} ms.`)
     assert(picture.at >= beat.at - 5 - lost, `${which} was shown before it was heard.`)
     assert.equal(picture.number, order % 60 + 1, `${which} was shown out of turn.`)
@@ -88,5 +94,5 @@ for (const lag of [0, 200, 450]) {
     letters.set(beat.plop, picture.letter)
   }
 
-  console.log(`With ${lag} ms of added lag, ${shown.length} beats were steady to ${(1 + lost).toFixed(0)} ms.`)
+  console.log(`${name}, ${shown.length} beats were steady to ${(1 + lost).toFixed(0)} ms.`)
 }

@@ -47,7 +47,7 @@ view Board() {
   <div class="board">
     <section class="stage" aria-label="The pots">
       <Basin
-        chart={game.cycle}
+        chart={player.cycle}
         at={player.position}
         pulse={player.pulse}
         is_erupting={game.is_solved}
@@ -61,11 +61,11 @@ view Board() {
         :puzzles => <PuzzleCard/>
       }
       <div class="vocabulary">
-        <Vocabulary chart={game.cycle} at={player.position} on.pick={player.go_to(value)}/>
+        <Vocabulary chart={player.cycle} at={player.position} on.pick={player.go_to(value)}/>
       </div>
     </div>
     <BeatChart
-      chart={game.cycle}
+      chart={player.cycle}
       marks={game.marks}
       at={player.position}
       on.toggle={player.toggle()}

@@ -13,6 +13,11 @@ test "the first screen shows three pots spelling a word" {
 
 test "the pots play and stop through the real speaker" {
   tab = open_tab("/")
+
+  // Play waits for the output, which runs in real time. So Mute starts that beforehand, and the
+  // test's clock gets so far ahead of it that it seems to have no lag.
+  tab.click("Mute")
+  wait(5m)
   tab.click("Play")
   wait(1.5s)
   tab.click("Mute")

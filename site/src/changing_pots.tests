@@ -1,4 +1,5 @@
 // Changing the pots while they play.
+import random
 import test_tabs { BrowserTab, css, open_tab, wait }
 import ./audio/speaker { Speaker }
 import ./lexicon { capitals }
@@ -63,7 +64,7 @@ test "a beat keeps its old letters if a change comes too late for it" {
   expect_steady(400ms)
 }
 
-test "81 clicks leave the rhythm steady" with Speaker = Ear { lag: each(0ms, 200ms, 400ms) } {
+test "81 clicks leave the rhythm steady" with Speaker = Ear { delay: each(0ms, 200ms, 400ms) } {
   set_time_limit(2m)
   tab = open_tab("/")
   start_playing(tab)
@@ -100,9 +101,17 @@ test "a change while paused is drawn at once, and makes no sound" {
   expect heard() == ""
 }
 
-type Change = arrow(Seat) | word(Seat, choice: u8) | suggested | taken_back
-type Pause = Int where 0 <= it < 60
-type Steps = List<(Pause, Change)> where 1 <= it.size <= 8
+type Change = arrow(Seat) | word(Seat, Text) | suggested | taken_back
+
+fn draw_change(edit rng: random.Rng) -> Change {
+  seat = trio.seats[rng.below(3)]
+  match rng.below(6) {
+    0 | 1 => :arrow(seat)
+    2 | 3 => :word(seat, ["eel", "frog", "otter", "ripple"][rng.below(4)])
+    4 => :suggested
+    else => :taken_back
+  }
+}
 
 // Each game has its own ways to choose a word, to be given some, and to go back.
 fn make(tab: BrowserTab, change: Change, is_puzzle: Bool) {
@@ -112,8 +121,7 @@ fn make(tab: BrowserTab, change: Change, is_puzzle: Bool) {
       tab.click(css(".control.seat-{seat} [aria-label$=later]"))
       expect asked_for(tab).pots[seat].start == (before.start + 1) % before.word.size
     }
-    :word(seat, choice) => {
-      word = ["eel", "frog", "otter", "ripple"][choice % 4]
+    :word(seat, word) => {
       tab.type(css(".control.seat-{seat} .pot-word"), capitals(word))
       if not is_puzzle { tab.press("enter") }
       expect asked_for(tab).pots[seat].word == word
@@ -145,13 +153,12 @@ data Asked { pots: Trio, at: Duration }
 // A change that's this far ahead of the output's lag is surely in time.
 const ample = 60ms
 
-test "every beat is heard once, on time and as it's shown, however the pots are changed" (
-  steps: Steps,
-  is_puzzle: Bool,
-  pace: u8,
-) with Speaker = Ear { lag: each(0ms, 200ms, 500ms) } {
-  set_time_limit(5m)
-  tempo = [150, 300, 60][pace % 3]
+test "every beat is heard once, on time and as it's shown, however the pots are changed"
+    with Speaker = Ear { delay: each(0ms, 200ms, 500ms) } {
+  set_time_limit(3m)
+  (tempo, is_puzzle) = (each(60, 150, 300), each(false, true))
+  var rng = random.new(tempo + Speaker.delay.ms())
+  steps = List.filled_by(16, _ => (rng.below(60) * 10ms, some(draw_change(edit rng))))
   tab = open_tab("/")
   if is_puzzle {
     tab.click("Puzzles")
@@ -164,17 +171,18 @@ test "every beat is heard once, on time and as it's shown, however the pots are 
   var due = speaker.now() + 1m / tempo, beat = 0, solutions = 0
 
   // The last step only listens.
-  for (pause, change) in steps.map(step => (step.0 * 10ms, some(step.1))) + [(2.6s, none)] {
+  for (pause, change) in steps + [(Speaker.delay + ample + 1m / tempo, none)] {
     until = speaker.now() + pause
     while due <= until {
       wait(due - speaker.now())
-      expect recording().last().map(it => (it.text(), it.at)) == some((shown(tab), due))
+      picture = shown(tab)
+      expect recording().last().map(it => (it.text(), it.at)) == some((picture, due))
 
       // It's the next beat of the latest pots that came in time, or a solved puzzle's first.
       number = tab.texts(css(".beat[aria-selected=true] small"))[0].to_int() else panic("no number")
-      latest = history.count(asked => asked.at + Speaker.lag + ample <= due) - 1
+      latest = history.count(asked => asked.at + Speaker.delay + ample <= due) - 1
       expect history[latest..].any(asked => {
-        shown(tab).starts_with(capitals(asked.pots.letters_at(number - 1)))
+        picture.starts_with(capitals(asked.pots.letters_at(number - 1)))
           and (number - 1 == (beat + 1) % asked.pots.cycle() or (number == 1 and solutions > 0))
       })
 
@@ -184,9 +192,11 @@ test "every beat is heard once, on time and as it's shown, however the pots are 
 
     wait(until - speaker.now())
     make(tab, change else break, is_puzzle)
-    history.push(Asked { pots: asked_for(tab), at: until })
+    pots = asked_for(tab)
+    if pots == history.last()?.pots { continue }
+    history.push(Asked { pots, at: until })
     solutions += tab.count(css(".solved"))
-    if until + Speaker.lag + ample <= due { expect_drawn(tab, asked_for(tab)) }
+    if until + Speaker.delay + ample <= due { expect_drawn(tab, pots) }
   }
 
   expect_steady(1m / tempo)

@@ -8,22 +8,41 @@ with Speaker = Ear {}
 
 pub data Heard { sounds: List<Sound>, at: Duration, is_cut_off: Bool = false }
 
-// A speaker whose sounds take `lag` to arrive. Silencing one that has set out only cuts it off.
-pub data Ear { lag: Duration = 0s, beats: List<Heard> = [] }
+// A speaker whose sounds take `delay` to arrive. Silencing one that has set out only cuts it off.
+pub data Ear { delay: Duration = 0s, beats: List<Heard> = [] }
 
 pub Ear is Speaker {
   fn wake(self) {}
 
-  fn play(edit self, sounds: List<Sound>, at: Duration) {
-    @beats.push(Heard { sounds, at: max(at, speaker.now() + @lag) })
+  fn lag(self) -> Duration? { @delay }
+
+  fn play(edit self, sounds: List<Sound>, at: Duration) -> Duration {
+    due = max(at, speaker.now() + @delay)
+    @beats.push(Heard { sounds, at: due })
+    due
   }
 
-  fn cancel(edit self) {
-    beat = @beats.pop() else return
-    if beat.at < speaker.now() + @lag { @beats.push(Heard { ..beat, is_cut_off: true }) }
+  fn replace(edit self, due: Duration, sounds: List<Sound>) -> Bool {
+    if due < speaker.now() + @delay + 30ms { return false }
+    order = @order_of(due)
+    if sounds.is_empty() { _ = @beats.remove(order) } else { @beats[order].sounds = sounds }
+    true
+  }
+
+  fn cancel(edit self, due: Duration) {
+    order = @order_of(due)
+    if due < speaker.now() + @delay {
+      @beats[order].is_cut_off = true
+    } else {
+      _ = @beats.remove(order)
+    }
   }
 
   fn set_muted(self, _is_muted: Bool) {}
+}
+
+fn Ear.order_of(self, due: Duration) -> Size {
+  @beats.find_last_where(beat => beat.at == due) else panic("no beat is due at {due}")
 }
 
 // Each beat that has reached the ear so far.

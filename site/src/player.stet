@@ -1,6 +1,7 @@
 // Plays the chart, a beat at a time.
 import ./audio/notes
 import ./audio/speaker { Speaker }
+import ./chart { Chart }
 import ./collection
 import ./game
 
@@ -13,6 +14,17 @@ pub type Tempo = Int where slowest <= it <= fastest
 // The speaker needs this much warning to begin a sound on time.
 const lead = 60ms
 
+// It's given each beat this long before the sound has to set out, so a busy page doesn't delay one.
+const notice = 500ms
+
+// A beat that the speaker has been given. It keeps the chart that its sounds came from, and `next`
+// is the beat that follows it.
+data Cue { chart: Chart, beat: Size, next: Size, due: Duration }
+
+fn Cue.new(beat: Size, due: Duration) -> Cue {
+  Cue { chart: game.cycle, beat, next: beat + 1, due }
+}
+
 pub var is_playing = false
 pub var is_muted = false
 pub var tempo: Tempo = 150
@@ -20,39 +32,59 @@ pub var tempo: Tempo = 150
 // This counts every beat that has sounded, so that the picture can start its splashes again.
 pub var pulse = 0
 
-// The beat that sounded last, or none if the pots are waiting at the top of the cycle.
-var sounded: Size? = none
+// The beat that the playhead is on, and the one that it lands on next. Both wrap around the cycle.
+var sounded: Size = 0
+var upcoming: Size = 0
 var next_due = speaker.now()
 
-// Whether the speaker has a beat that the picture hasn't shown yet.
-var is_queued = false
+// The beats that the speaker has and the picture hasn't shown yet, soonest first.
+var cues: List<Cue> = []
 
-pub live position: Size = (@sounded else 0) % game.cycle.beats.size
-live upcoming: Size = if @sounded is none { 0 } else { (@position + 1) % game.cycle.beats.size }
+// An older chart, which stays drawn for a beat that a change came too late for.
+var held: Chart? = none
+
+// Whatever is drawn with the playhead has to use this chart, which may be behind the game's.
+pub live cycle = @held else game.cycle
+pub live position: Size = @sounded % @cycle.beats.size
 
 pub fn toggle() {
   Speaker.wake()
+  take_back()
   @is_playing = not @is_playing
   @next_due = speaker.now()
 }
 
-pub fn rewind() { @sounded = none }
+pub fn rewind() {
+  if @cues.first() is some(cue) and (cue.beat != 0 or cue.chart.trio != game.pots) { take_back() }
+  @held = none
+  @sounded = 0
+  @upcoming = 0
+}
 
+// This follows a change to a pot, so unlike `rewind`, it spares a beat that's too late to change.
 pub fn play_from_top() {
-  rewind()
+  @upcoming = 0
+  for edit cue in @cues { cue.next = 0 }
+  update_cues()
+  if @held is none { @sounded = 0 }
   if not @is_playing { toggle() }
 }
 
 // Sounds one beat at once. If the pots are playing, they go on from there.
-pub fn go_to(beat: Size) {
+pub fn go_to(picked: Size) {
   Speaker.wake()
   take_back()
-  Speaker.play(notes.sounds_at(game.cycle, game.marks, beat), speaker.now())
-  @next_due = speaker.now() + 1m / @tempo
-  show(beat)
+
+  // It may have been picked from a held chart, with a longer cycle.
+  beat = wrapped(picked)
+  show(Cue(beat, Speaker.play(sounds_at(beat), speaker.now())))
 }
 
-pub fn set_tempo(beats_a_minute: Tempo) { @tempo = beats_a_minute }
+// The next beat keeps its time. Those after it are withdrawn if they can be, and cued again.
+pub fn set_tempo(beats_a_minute: Tempo) {
+  @tempo = beats_a_minute
+  while @cues.size > 1 and Speaker.replace(@cues[@cues.size - 1].due, []) { _ = @cues.pop() }
+}
 
 pub fn toggle_mute() {
   @is_muted = not @is_muted
@@ -60,33 +92,66 @@ pub fn toggle_mute() {
   Speaker.set_muted(@is_muted)
 }
 
-// The speaker is given each beat early, so that it's exactly on time, but never more than one. If
-// anything changes during the wait, that beat is taken back, so nothing is heard from an old chart.
-task keep_time {
-  restart on @is_playing, @pulse, @upcoming, game.pots, game.marks
+// When the first beat that has no cue yet is due.
+live uncued_due = if @cues.last() is some(last) { last.due + 1m / @tempo } else { @next_due }
 
-  take_back()
-  if not @is_playing { return }
+// Cuing one beat starts this again for the next.
+task cue_beats {
+  run while @is_playing
+  restart on @uncued_due
+
+  while Speaker.lag() is none { await sleep(10ms) }
+  await sleep(@uncued_due - (Speaker.lag() else 0s) - notice - speaker.now())
 
   // After a stall, the rhythm goes on from now, and doesn't rush to catch up.
-  @next_due = max(@next_due, speaker.now() + lead)
-  Speaker.play(notes.sounds_at(game.cycle, game.marks, @upcoming), @next_due)
-  @is_queued = true
-  await sleep(@next_due - speaker.now())
+  beat = wrapped(@cues.last()?.next else @upcoming)
+  due = Speaker.play(sounds_at(beat), max(@uncued_due, speaker.now() + lead))
+  @cues.push(Cue(beat, due))
+}
 
-  // Showing this beat starts the task again for the next one.
-  @is_queued = false
-  @next_due += 1m / @tempo
-  show(@upcoming)
+task show_beats {
+  run while @cues.first()?.due is some(due)
+
+  await sleep(due - speaker.now())
+  show(@cues.remove(0))
+}
+
+task follow_pots {
+  restart on game.pots, game.marks
+
+  update_cues()
+}
+
+// Gives each cued beat the latest pots' sounds, unless it's too late. Either way it keeps its time.
+fn update_cues() {
+  var beat = wrapped(@upcoming)
+  for order, cue in @cues {
+    if Speaker.replace(cue.due, sounds_at(beat)) { @cues[order] = Cue(beat, cue.due) }
+    beat = wrapped(@cues[order].next)
+  }
+
+  if @cues.first() is some(cue) { draw_chart_of(cue) } else { @held = none }
 }
 
 fn take_back() {
-  if @is_queued { Speaker.cancel() }
-  @is_queued = false
+  for cue in @cues { Speaker.cancel(cue.due) }
+  @cues.clear()
+  @held = none
 }
 
-fn show(beat: Size) {
-  @sounded = beat
+fn show(cue: Cue) {
+  draw_chart_of(cue)
+  @sounded = cue.beat
+  @upcoming = cue.next
+  @next_due = cue.due + 1m / @tempo
   @pulse += 1
-  collection.hear(game.cycle.beats[beat])
+  collection.hear(cue.chart.beats[cue.beat])
 }
+
+fn draw_chart_of(cue: Cue) {
+  @held = if cue.chart.trio == game.pots { none } else { cue.chart }
+}
+
+fn wrapped(beat: Size) -> Size { beat % game.cycle.beats.size }
+
+fn sounds_at(beat: Size) -> List<notes.Sound> { notes.sounds_at(game.cycle, game.marks, beat) }

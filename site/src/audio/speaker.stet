@@ -5,11 +5,19 @@ pub port Speaker {
   // A browser allows sound only after a click or a key press, so call this while handling one.
   wake()
 
-  // Plays some sounds together, at a time that may be now or later.
-  play(sounds: List<Sound>, at: Duration)
+  // How long a sound takes to reach the ear, or none while the output is starting up.
+  lag() -> Duration?
 
-  // Silences the sounds from the latest call of `play`.
-  cancel()
+  // Plays some sounds together, to be heard at a time, or as soon after it as they can be. Returns
+  // when they're due, by which `replace` and `cancel` know them.
+  play(sounds: List<Sound>, at: Duration) -> Duration
+
+  // Swaps the sounds that are due at a time for others. If it's too late for that, it leaves them
+  // whole and returns false.
+  replace(due: Duration, sounds: List<Sound>) -> Bool
+
+  // Silences the sounds that are due at a time, even if they've begun.
+  cancel(due: Duration)
 
   set_muted(is_muted: Bool)
 }

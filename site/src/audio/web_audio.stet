@@ -8,6 +8,12 @@ import ./synth
 // only followed once it's this many seconds away from the page's clock.
 const max_drift = 0.03
 
+// A beat is left alone once the audio thread could reach it within this many seconds.
+const swap_margin = 0.02
+
+// If the output hasn't started by now, it may never, and the page carries on in silence.
+const longest_start = 1s
+
 var mixer: Mixer? = none
 
 pub data WebAudio {}
@@ -21,12 +27,20 @@ pub WebAudio is Speaker {
     if web_audio.mixer is some(mixer) { resume(mixer.context) }
   }
 
-  fn play(self, sounds: List<Sound>, at: Duration) {
-    if edit web_audio.mixer is some(mixer) { mixer.play(sounds, at) }
+  fn lag(self) -> Duration? {
+    if web_audio.mixer is some(mixer) { mixer.lag() } else { 0s }
   }
 
-  fn cancel(self) {
-    if web_audio.mixer is some(mixer) { mixer.cancel() }
+  fn play(self, sounds: List<Sound>, at: Duration) -> Duration {
+    if edit web_audio.mixer is some(mixer) { mixer.play(sounds, at) } else { at }
+  }
+
+  fn replace(self, due: Duration, sounds: List<Sound>) -> Bool {
+    if edit web_audio.mixer is some(mixer) { mixer.replace(due, sounds) } else { true }
+  }
+
+  fn cancel(self, due: Duration) {
+    if web_audio.mixer is some(mixer) { mixer.cancel(due) }
   }
 
   fn set_muted(self, is_muted: Bool) {
@@ -43,14 +57,18 @@ action resume(context: AudioContext) {
   await context.resume() catch _ {}
 }
 
+// One beat's sounds, and when they start on the audio clock.
+data Scheduled { sources: List<AudioBufferSourceNode>, when: F64 }
+
 type Mixer {
   context: AudioContext,
   input: GainNode,
   master: GainNode,
   buffers: Map<Sound, AudioBuffer> = Map(),
-  latest: List<AudioBufferSourceNode> = [],
+  scheduled: Map<Duration, Scheduled> = Map(),
+  made_at: Duration,
   // The time on the page's clock at which the audio clock's zero would have reached the ear.
-  origin: Duration,
+  origin: Duration? = none,
 }
 
 fn Mixer.new(context: AudioContext) -> Mixer {
@@ -63,27 +81,56 @@ fn Mixer.new(context: AudioContext) -> Mixer {
     .connect(GainNode(context, gain: 0.3))
     .connect(limiter)
   limiter.connect(master).connect(context.destination)
-  Mixer { context, input, master, origin: speaker.now() }
+  Mixer { context, input, master, made_at: speaker.now() }
 }
 
-fn Mixer.play(edit self, sounds: [Sound], at: Duration) {
+fn Mixer.lag(self) -> Duration? {
+  if @at_the_ear() is some(heard) { return duration_of(@context.current_time - heard) }
+  if speaker.now() < @made_at + longest_start { none } else { 0s }
+}
+
+fn Mixer.play(edit self, sounds: [Sound], at: Duration) -> Duration {
+  sources = @prepare(sounds)
+  wanted = @audio_time(at)
+  when = max(wanted, @context.current_time)
+  for source in sources { source.start(when) }
+
+  (due, now) = (at + duration_of(when - wanted), speaker.now())
+  @scheduled.retain((other, _) => other >= now)
+  @scheduled[due] = Scheduled { sources, when }
+  due
+}
+
+fn Mixer.replace(edit self, due: Duration, sounds: [Sound]) -> Bool {
+  when = @scheduled.get(due)?.when else return false
+  sources = @prepare(sounds)
+
+  // The audio thread renders `base_latency` seconds at a stroke.
+  if when < @context.current_time + @context.base_latency + swap_margin { return false }
+  @cancel(due)
+  for source in sources { source.start(when) }
+  @scheduled[due] = Scheduled { sources, when }
+  true
+}
+
+fn Mixer.cancel(self, due: Duration) {
+  beat = @scheduled.get(due) else return
+  for source in beat.sources { source.stop() }
+}
+
+// Sounds that are new can take a tenth of a second to work out, so read the clock after this.
+fn Mixer.prepare(edit self, sounds: [Sound]) -> List<AudioBufferSourceNode> {
   for sound in sounds {
     if not @buffers.has(sound) {
       @buffers[sound] = buffer_of([synth.render(sound)], F64(synth.sample_rate))
     }
   }
 
-  when = @audio_time(at)
-  @latest = sounds.map(sound => {
+  sounds.map(sound => {
     source = AudioBufferSourceNode(@context, buffer: @buffers.get(sound))
     source.connect(StereoPannerNode(@context, pan: pan_of(sound))).connect(@input)
-    source.start(when)
     source
   })
-}
-
-fn Mixer.cancel(self) {
-  for source in @latest { source.stop() }
 }
 
 fn Mixer.set_volume(self, volume: F64) {
@@ -91,12 +138,29 @@ fn Mixer.set_volume(self, volume: F64) {
 }
 
 fn Mixer.audio_time(edit self, at: Duration) -> F64 {
-  now = @context.current_time
-  at_the_ear = @context.get_output_timestamp().context_time else now
-  origin = speaker.now() - (Duration.from_float_seconds(at_the_ear) else 0s)
-  if (origin - @origin).abs().float_seconds() > max_drift { @origin = origin }
-  max((at - @origin).float_seconds(), now)
+  heard = @at_the_ear() else return @context.current_time + (at - speaker.now()).float_seconds()
+  measured = speaker.now() - duration_of(heard)
+  var origin = @origin else measured
+  if (measured - origin).abs().float_seconds() > max_drift { origin = measured }
+  @origin = origin
+  (at - origin).float_seconds()
 }
+
+// The audio clock's time for what's reaching the ear now, or none if nothing has yet.
+fn Mixer.at_the_ear(self) -> F64? {
+  stamp = @context.get_output_timestamp()
+  heard = try stamp.context_time
+
+  // Until the first sound arrives, Chromium's stamp wanders within two buffers of zero.
+  if heard <= 2.0 * @context.base_latency { return none }
+
+  // With a long buffer, the stamp is for a moment well before or after now. With a suspended output
+  // it just grows old, and the ear stops where the audio clock did.
+  age = (window.performance.now() - try stamp.performance_time) / 1000.0
+  min(heard + age, @context.current_time)
+}
+
+fn duration_of(seconds: F64) -> Duration { Duration.from_float_seconds(seconds) else 0s }
 
 fn pan_of(sound: Sound) -> F64 {
   if sound is :plop(seat, _, _) { 0.6 * F64(seat - 1) } else { 0.0 }

@@ -29,8 +29,8 @@ expect standing(59) == "Geyser poet. 1 more for Old Wordful."
 expect standing(60) == "Old Wordful. There's no higher rank."
 
 pub view ScoreCard() {
-  live score = game.cycle.score()
-  live so_far = game.cycle.score_after(player.position + 1)
+  live score = player.cycle.score()
+  live so_far = player.cycle.score_after(player.position + 1)
 
   <section class="panel" aria-label="Score">
     <p class="score" role="status">

@@ -1,6 +1,5 @@
 // The bar that starts, stops and paces the pots.
 import icons { Icon }
-import ../game
 import ../player
 import ./timeline { Timeline }
 
@@ -21,11 +20,11 @@ pub view Transport() {
     >
       <Icon name={icons.skip_back}/>
     </button>
-    <p class="counter">"Beat {player.position + 1} of {game.cycle.beats.size}"</p>
+    <p class="counter">"Beat {player.position + 1} of {player.cycle.beats.size}"</p>
     <div class="overview">
       <Timeline
-        cycle={game.cycle.beats.size}
-        ticks={game.cycle.beats_where(beat => beat.is_word())}
+        cycle={player.cycle.beats.size}
+        ticks={player.cycle.beats_where(beat => beat.is_word())}
         at={player.position}
       />
     </div>
