@@ -18,6 +18,10 @@ import ./views/word_list { WordList }
 
 with Speaker = WebAudio {}
 
+// A beat that has begun is only cut off by Pause, by picking a beat, or by going back to beat 1, as
+// another game or puzzle does.
+claim never uses Speaker.cancel except [player.toggle, player.rewind, player.go_to]
+
 view Page() {
   <div class="page dark" on.keydown={keys.press(event)}>
     <header>

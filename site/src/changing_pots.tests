@@ -101,6 +101,79 @@ test "a change while paused is drawn at once, and makes no sound" {
   expect heard() == ""
 }
 
+// Plays until just before beat 4, which is RIM, and then makes the cycle 12 beats long.
+fn change_too_late() -> BrowserTab {
+  tab = open_tab("/")
+  start_playing(tab)
+  wait(3 * 400ms - 10ms)
+  tab.type("Middle pot", "lava")
+  tab.press("enter")
+  tab
+}
+
+test "a late change shows in its control at once, and in the chart after the beat that it missed" {
+  tab = change_too_late()
+  expect tab.value("Middle pot") == "lava"
+  wait(400ms)
+  expect shown(tab) == "RIM+*" and tab.is_visible("Beat 4 of 60")
+  expect tab.is_visible("2 so far this cycle") and tab.texts(css(".word.now")) == ["RIM"]
+  wait(10ms)
+  expect shown(tab) == "MLU" and tab.is_visible("Beat 5 of 12")
+}
+
+test "Pause draws a late change, and Play goes on with it" {
+  tab = change_too_late()
+  tab.click("Pause")
+  expect shown(tab) == "AVD" and tab.is_visible("Beat 3 of 12")
+  tab.click("Play")
+  wait(100ms)
+  expect heard() == "MOM+* WAU ASD RAM+*"
+}
+
+test "a beat that's clicked on a held chart sounds from the new one, even past its end" {
+  tab = change_too_late()
+  tab.click(css("#beat-52"))
+  expect shown(tab) == "RAM+*" and tab.is_visible("Beat 4 of 12")
+  wait(400ms)
+  expect heard() == "MOM+* WAU ASD RAM+* MLU"
+}
+
+test "changing games doesn't wait for a late change, or lose it" {
+  tab = change_too_late()
+  tab.click("Puzzles")
+  expect shown(tab) == "PHC"
+  wait(100ms)
+  expect heard() == "MOM+* WAU ASD PHC"
+  tab.click("Free play")
+  expect shown(tab) == "MLM"
+}
+
+test "a puzzle that's solved during play goes to the top on the first beat that can still change" {
+  (warning, lit, expected) =
+    each((200ms, "PHR", "PHC OER PHR OEC TAR+*!"), (10ms, "OER", "PHC OER TAA PHR OEC"))
+  tab = open_tab("/")
+  tab.click("Puzzles")
+  start_playing(tab)
+  wait(2 * 400ms - warning)
+  tab.click("Right pot later")
+  expect tab.is_visible("Solved!") and shown(tab) == lit
+  wait(warning + 2 * 400ms)
+  expect heard() == expected
+  expect_steady(400ms)
+}
+
+test "a change from another tab spares a beat too" {
+  (tab, other) = (open_tab("/"), open_tab("/"))
+  start_playing(tab)
+  wait(3 * 400ms - 10ms)
+  nudge(other)
+  wait(10ms)
+  expect shown(tab) == "RIM+*"
+  wait(400ms)
+  expect heard() == "MOM+* WAU ASD RIM+* RSU"
+  expect_steady(400ms)
+}
+
 type Change = arrow(Seat) | word(Seat, Text) | suggested | taken_back
 
 fn draw_change(edit rng: random.Rng) -> Change {

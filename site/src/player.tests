@@ -65,6 +65,28 @@ test "the tempo sets the time between beats" {
   expect gaps() == [400ms, 250ms, 250ms]
 }
 
+test "a new tempo leaves alone the beats that are already on their way"
+    with Speaker = Ear { delay: 500ms } {
+  tab = open_tab("/")
+  tab.click("Play")
+  wait(850ms)
+  tab.type("Tempo", "240")
+  wait(1s)
+  expect heard() == "MOM+* WAU ASD RIM+* MSU"
+  expect gaps() == [400ms, 400ms, 250ms, 250ms]
+}
+
+test "going back to beat 1 over and over doesn't hold it up" {
+  tab = open_tab("/")
+  tab.click("Play")
+  for _ in 0..30 {
+    wait(33ms)
+    tab.press("r")
+  }
+
+  expect heard() == "MOM+* MOM+* MOM+*" and gaps() == [400ms, 400ms]
+}
+
 test "Mute silences the speaker, and a second press brings it back" {
   tab = open_tab("/")
   tab.click("Mute")
