@@ -40,8 +40,9 @@ async function measure({ widths, puzzles }) {
   return choosers
 }
 
-const widths = [390]
-const puzzles = [11]
+// These are some phones, and both sides of each width at which the layout changes.
+const widths = [320, 340, 390, 700, 701, 1020, 1021, 1200, 1201]
+const puzzles = Array.from({ length: 12 }, (_, index) => index + 1)
 const choosers = await runInPage(measure, { widths, puzzles })
 assert.equal(choosers.length, 3 * widths.length * puzzles.length)
 
