@@ -14,9 +14,14 @@
   text-transform: uppercase;
 }
 
+/* The arrow moves over to make room for a long word. Each of its two strokes needs its own position. */
+@media (max-width: 1200px) {
+  .control select.pot-word { padding-inline: 0 18px; background-position: right 10.5px center, right 6px center; letter-spacing: -0.02em }
+}
+
 @media (max-width: 700px) {
   .controls { padding-inline: 3px }
   .control { padding-inline: 3px }
   .control :global(.pot-word) { padding-inline: 0; font: 700 1rem var(--font-sans); letter-spacing: -0.02em }
-  .control select.pot-word { padding-right: 14px; background-position: right 2px center; font-size: 0.85rem }
+  .control select.pot-word { font-size: min(0.85rem, 3.5vw) }
 }
