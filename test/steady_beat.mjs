@@ -10,13 +10,15 @@ async function nudge({ lag, latencyHint, pauses }) {
     constructor() { super({ latencyHint }) }
   }
 
+  let context
+  const origins = []
   const timestamp = AudioContext.prototype.getOutputTimestamp
   AudioContext.prototype.getOutputTimestamp = function () {
     const { contextTime, performanceTime } = timestamp.call(this)
+    if (context) origins.push(performanceTime - 1000 * contextTime)
     return { contextTime: Math.max(contextTime - lag / 1000, 0), performanceTime }
   }
 
-  let context
   let cutOff = 0
   const starts = new Map()
   const { start, stop } = AudioBufferSourceNode.prototype
@@ -31,13 +33,23 @@ async function nudge({ lag, latencyHint, pauses }) {
     else starts.delete(this)
   }
 
+  const connected = new Set()
+  const { connect, disconnect } = AudioNode.prototype
+  AudioNode.prototype.connect = function (target) {
+    connected.add(this)
+    return connect.call(this, target)
+  }
+  AudioNode.prototype.disconnect = function () {
+    connected.delete(this)
+    disconnect.call(this)
+  }
+
   await until("the page", () => document.querySelector(".play"))
   const shown = []
   new MutationObserver(() => {
     const { contextTime, performanceTime } = context.getOutputTimestamp()
     shown.push({
       at: 1000 * contextTime + performance.now() - performanceTime,
-      origin: performanceTime - 1000 * contextTime,
       number: Number(document.querySelector(".beat[aria-selected=true] small").textContent),
       letter: document.querySelector(".letter").textContent,
       isWord: document.querySelector(".singing") !== null,
@@ -64,7 +76,8 @@ async function nudge({ lag, latencyHint, pauses }) {
     else beats.push({ at, sounds: 1, plop: buffers.indexOf(source.buffer) })
   }
 
-  return { cutOff, beats, shown, startsOn: document.querySelector(".start").textContent }
+  const startsOn = document.querySelector(".start").textContent
+  return { cutOff, beats, shown, origins, idleNodes: connected.size - starts.size, startsOn }
 }
 
 // The slow clicks fall on every part of a beat, and then there are 121 in four seconds.
@@ -73,12 +86,12 @@ const pauses = [...Array(12).fill(433), ...Array(121).fill(33)]
 // A latency hint gives a real lag, of about three times as much, and a coarse audio clock.
 for (const output of [{ lag: 0 }, { lag: 200 }, { lag: 470 }, { lag: 0, latencyHint: 0.15 }]) {
   const name = `With ${JSON.stringify(output)}`
-  const { cutOff, beats, shown, startsOn } = await runInPage(nudge, { ...output, pauses })
+  const { cutOff, beats, shown, origins, idleNodes, startsOn } = await runInPage(nudge, { ...output, pauses })
   assert.equal(cutOff, 0, `${name}, ${cutOff} sounds were cut off.`)
   assert.equal(startsOn, "starts on beat 3")
+  assert(idleNodes < 20, `${name}, ${idleNodes} nodes with no sound of their own were left connected.`)
 
   // On a busy machine the audio clock loses time, which the page is right to make up.
-  const origins = shown.map(picture => picture.origin)
   const lost = Math.max(...origins) - Math.min(...origins)
 
   const letters = new Map()

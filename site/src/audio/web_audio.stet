@@ -1,5 +1,6 @@
 // The real speaker. In a browser that has no Web Audio, the page carries on in silence.
 import browser
+import ../trio { Seat }
 import ./notes { Sound }
 import ./speaker { Speaker }
 import ./synth
@@ -8,8 +9,8 @@ import ./synth
 // only followed once it's this many seconds away from the page's clock.
 const max_drift = 0.03
 
-// A beat is left alone once the audio thread could reach it within this many seconds.
-const swap_margin = 0.02
+// This many seconds are allowed for starting or swapping all of a beat's sounds.
+const margin = 0.02
 
 // If the output hasn't started by now, it may never, and the page carries on in silence.
 const longest_start = 1s
@@ -62,7 +63,8 @@ data Scheduled { sources: List<AudioBufferSourceNode>, when: F64 }
 
 type Mixer {
   context: AudioContext,
-  input: GainNode,
+  // Each pot's place between the speakers.
+  panners: List<StereoPannerNode>,
   master: GainNode,
   buffers: Map<Sound, AudioBuffer> = Map(),
   scheduled: Map<Duration, Scheduled> = Map(),
@@ -81,56 +83,72 @@ fn Mixer.new(context: AudioContext) -> Mixer {
     .connect(GainNode(context, gain: 0.3))
     .connect(limiter)
   limiter.connect(master).connect(context.destination)
-  Mixer { context, input, master, made_at: speaker.now() }
+  panners = trio.seats.map(seat => StereoPannerNode(context, pan: 0.6 * F64(seat - 1)))
+  for panner in panners { panner.connect(input) }
+  Mixer { context, panners, master, made_at: speaker.now() }
 }
 
 fn Mixer.lag(self) -> Duration? {
-  if @at_the_ear() is some(heard) { return duration_of(@context.current_time - heard) }
+  if @measure_origin() is some(origin) {
+    return origin + duration_of(@context.current_time) - speaker.now()
+  }
+
   if speaker.now() < @made_at + longest_start { none } else { 0s }
 }
 
 fn Mixer.play(edit self, sounds: [Sound], at: Duration) -> Duration {
-  sources = @prepare(sounds)
+  is_wanted_now = at <= speaker.now()
+  @prepare(sounds)
   wanted = @audio_time(at)
-  when = max(wanted, @context.current_time)
-  for source in sources { source.start(when) }
+  when = if is_wanted_now { @context.current_time } else { max(wanted, @soonest_sure_time()) }
+  beat = @start(sounds, when)
 
   (due, now) = (at + duration_of(when - wanted), speaker.now())
   @scheduled.retain((other, _) => other >= now)
-  @scheduled[due] = Scheduled { sources, when }
+  @scheduled[due] = beat
   due
 }
 
 fn Mixer.replace(edit self, due: Duration, sounds: [Sound]) -> Bool {
   when = @scheduled.get(due)?.when else return false
-  sources = @prepare(sounds)
-
-  // The audio thread renders `base_latency` seconds at a stroke.
-  if when < @context.current_time + @context.base_latency + swap_margin { return false }
+  @prepare(sounds)
+  if when < @soonest_sure_time() { return false }
   @cancel(due)
-  for source in sources { source.start(when) }
-  @scheduled[due] = Scheduled { sources, when }
+  @scheduled[due] = @start(sounds, when)
   true
 }
 
 fn Mixer.cancel(self, due: Duration) {
   beat = @scheduled.get(due) else return
-  for source in beat.sources { source.stop() }
+
+  // Left connected, the castoffs of many quick changes would weigh on the audio thread.
+  for source in beat.sources {
+    source.stop()
+    source.disconnect()
+  }
 }
 
+// The audio thread renders `base_latency` seconds at a stroke, and may be about to.
+fn Mixer.soonest_sure_time(self) -> F64 { @context.current_time + @context.base_latency + margin }
+
 // Sounds that are new can take a tenth of a second to work out, so read the clock after this.
-fn Mixer.prepare(edit self, sounds: [Sound]) -> List<AudioBufferSourceNode> {
+fn Mixer.prepare(edit self, sounds: [Sound]) {
   for sound in sounds {
     if not @buffers.has(sound) {
       @buffers[sound] = buffer_of([synth.render(sound)], F64(synth.sample_rate))
     }
   }
+}
 
-  sounds.map(sound => {
+fn Mixer.start(self, sounds: [Sound], when: F64) -> Scheduled {
+  sources = sounds.map(sound => {
     source = AudioBufferSourceNode(@context, buffer: @buffers.get(sound))
-    source.connect(StereoPannerNode(@context, pan: pan_of(sound))).connect(@input)
+    source.connect(@panners[seat_of(sound)])
+    source.start(when)
     source
   })
+
+  Scheduled { sources, when }
 }
 
 fn Mixer.set_volume(self, volume: F64) {
@@ -138,32 +156,31 @@ fn Mixer.set_volume(self, volume: F64) {
 }
 
 fn Mixer.audio_time(edit self, at: Duration) -> F64 {
-  heard = @at_the_ear() else return @context.current_time + (at - speaker.now()).float_seconds()
-  measured = speaker.now() - duration_of(heard)
+  measured =
+    @measure_origin() else return @context.current_time + (at - speaker.now()).float_seconds()
   var origin = @origin else measured
   if (measured - origin).abs().float_seconds() > max_drift { origin = measured }
   @origin = origin
   (at - origin).float_seconds()
 }
 
-// The audio clock's time for what's reaching the ear now, or none if nothing has yet.
-fn Mixer.at_the_ear(self) -> F64? {
+// Returns none until the output has started.
+fn Mixer.measure_origin(self) -> Duration? {
   stamp = @context.get_output_timestamp()
-  heard = try stamp.context_time
+  (heard, page_ms) = (try stamp.context_time, try stamp.performance_time)
 
   // Until the first sound arrives, Chromium's stamp wanders within two buffers of zero.
   if heard <= 2.0 * @context.base_latency { return none }
 
-  // With a long buffer, the stamp is for a moment well before or after now. With a suspended output
-  // it just grows old, and the ear stops where the audio clock did.
-  age = (window.performance.now() - try stamp.performance_time) / 1000.0
-  min(heard + age, @context.current_time)
+  // A suspended output's stamp goes stale, but nothing is heard before it's been rendered.
+  earliest = speaker.now() - duration_of(@context.current_time)
+  max(duration_of(page_ms / 1000.0 - heard), earliest)
 }
 
 fn duration_of(seconds: F64) -> Duration { Duration.from_float_seconds(seconds) else 0s }
 
-fn pan_of(sound: Sound) -> F64 {
-  if sound is :plop(seat, _, _) { 0.6 * F64(seat - 1) } else { 0.0 }
+fn seat_of(sound: Sound) -> Seat {
+  if sound is :plop(seat, _, _) { seat } else { 1 }
 }
 
 fn buffer_of(channels: [List<F64>], sample_rate: F64) -> AudioBuffer {
