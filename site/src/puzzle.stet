@@ -90,6 +90,22 @@ pub fn Puzzle.sorted_tray(self) -> List<Word> { @tray.sorted_by(word => (word.si
 pub fn Puzzle.allows(self, pots: Trio) -> Bool { pots.pots.all(pot => @tray.has(pot.word)) }
 
 pub fn Puzzle.is_solved(self, chart: Chart) -> Bool {
+  // It's solved just when every pot's word is from the tray, and every mark is hit.
+  claim result
+    == ((every pot in chart.trio.pots { @tray.has(pot.word) })
+      and every mark in @marks { mark.is_hit(chart) })
+
+  // Nobody wins with a mark that never comes round, or one where the pots say something else.
+  claim if result {
+    every mark in @marks {
+      mark.beat < chart.beats.size
+        and lexicon.is_word(chart.trio.letters_at(mark.beat))
+        and every seat, letter in mark.clue {
+          letter is none or letter == chart.trio.pots[seat].letter_at(mark.beat)
+        }
+    }
+  }
+
   @allows(chart.trio) and @marks.all(mark => mark.is_hit(chart))
 }
 

@@ -141,3 +141,18 @@ test "saved pots that aren't from the tray are set aside, and their medal is kep
   expect words(tab) == "pot heat crater" and tab.is_visible("0 of 3 marks hit")
   expect tab.is_visible("Puzzle 1, solved")
 }
+
+test "hitting the only mark that a short cycle reaches doesn't solve a puzzle" {
+  tab = open_puzzle(4)
+  for (field, word, move, times) in [
+    ("Left pot", "PLANET", "earlier", 2), ("Middle pot", "METEOR", "earlier", 1),
+    ("Right pot", "SUN", "later", 1),
+  ] {
+    tab.type(field, word)
+    for _ in 0..times { tab.click("{field} {move}") }
+  }
+
+  expect tab.texts(css(".start")) == ["starts on beat 5", "starts on beat 6", "starts on beat 2"]
+  expect tab.count(css(".beat")) == 6 and tab.count(css(".beat .clue:not(.hit)")) == 0
+  expect tab.is_visible("1 of 5 marks hit") and tab.is_visible("Puzzle 4, not solved")
+}
