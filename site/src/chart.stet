@@ -78,6 +78,11 @@ pub fn Chart.beats_of(self, word: Letters) -> List<Size> {
 }
 
 pub fn Chart.beats_where(self, is_wanted: fn(Beat) -> Bool) -> List<Size> {
+  claim result == range_list(0, @beats.size).filter(at => is_wanted(@beats[at]))
+  claim every later, at in result {
+    every earlier in 0..later { result[earlier] < at }
+  }
+
   var found = List<Size>()
   for at, beat in @beats {
     if is_wanted(beat) { found.push(at) }

@@ -47,11 +47,18 @@ pub type Puzzle {
 }
   claim @tray.size >= 3 and every pot in @known.trio.pots { @tray.has(pot.word) }
   claim @marks.size > 0 and every mark in @marks { mark.is_hit(@known) }
+  // The tray has only one of each word, so an answer that used one twice couldn't be entered.
+  claim @known.trio.has_different_lengths()
+  // The chart has room for only one mark on a beat.
+  claim every later, mark in @marks {
+    every earlier in 0..later { @marks[earlier].beat < mark.beat }
+  }
 
 // Marks stay within this many beats, so that they're all in sight, and soon heard.
 const horizon = 60
 
-// Returns none if the tray lacks one of the known words, or if they spell too little to mark.
+// Returns none if the tray lacks one of the known words, if two of them have the same length, or if
+// they spell too little to mark.
 pub fn Puzzle.new(
   title: Str,
   tray: [Word],
@@ -59,6 +66,11 @@ pub fn Puzzle.new(
   mark_count: Size,
   clues: Clues,
 ) -> Puzzle? {
+  claim if result is some(puzzle) {
+    puzzle.known.trio == answer and puzzle.marks.size == mark_count
+  }
+
+  if not answer.has_different_lengths() { return none }
   if tray.size < 3 or not answer.pots.all(pot => tray.has(pot.word)) { return none }
   known = Chart(answer)
   scoring = known.beats_where(beat => beat.outcome == :fresh).filter(beat => beat < horizon)
@@ -66,14 +78,30 @@ pub fn Puzzle.new(
 
   marks = List.filled_by(
     mark_count,
-    order => mark_from(known, scoring[order * scoring.size / mark_count], clues, order % 3),
+    order => mark_from(known, scoring[spread(order, mark_count, scoring.size)], clues, order % 3),
   )
+  prove every later in 0..mark_count {
+    every earlier in 0..later {
+      spread(earlier, mark_count, scoring.size) < spread(later, mark_count, scoring.size)
+    }
+  } by {
+    spreads_apart(earlier, later, mark_count, scoring.size)
+  }
+
   Puzzle { title, tray, marks, known }
+}
+
+// Where one of `count` things goes, when they're spread evenly over some places.
+fn spread(order: Size, count: Size, places: Size) -> Size { order * places / count }
+
+proof fn spreads_apart(earlier: Size, later: Size, count: Size, places: Size) {
+  require earlier < later < count <= places
+  claim spread(earlier, count, places) < spread(later, count, places)
 }
 
 fn mark_from(known: Chart, beat: Size, clues: Clues, singled_out: Seat) -> Mark {
   require beat < known.beats.size and known.beats[beat].is_word()
-  claim result.is_hit(known)
+  claim result.beat == beat and result.is_hit(known)
 
   var clue: [u8?; 3] = [none; 3]
   for seat in 0..3 {
@@ -83,7 +111,11 @@ fn mark_from(known: Chart, beat: Size, clues: Clues, singled_out: Seat) -> Mark 
   Mark { beat, clue }
 }
 
-pub fn Puzzle.opening(self) -> Trio { Trio(@tray[0], @tray[1], @tray[2]) }
+pub fn Puzzle.opening(self) -> Trio {
+  claim @allows(result)
+
+  Trio(@tray[0], @tray[1], @tray[2])
+}
 
 pub fn Puzzle.sorted_tray(self) -> List<Word> { @tray.sorted_by(word => (word.size, word[..])) }
 
@@ -119,9 +151,34 @@ pub fn Puzzle.hint(self, pots: Trio) -> (Seat, Trio)? {
   (seat, move_word(pots, seat, wanted.word).with_pot(seat, wanted))
 }
 
+spec fn after_hint(puzzle: Puzzle, pots: Trio) -> Trio {
+  if puzzle.hint(pots) is some((_, hinted)) { hinted } else { pots }
+}
+
+// However muddled the pots are, three hints solve the puzzle.
+pub proof fn three_hints_solve(puzzle: Puzzle, pots: Trio) {
+  spec hinted = after_hint(puzzle, after_hint(puzzle, after_hint(puzzle, pots)))
+  claim puzzle.is_solved(Chart(hinted))
+}
+
 // The tray has only one of each word, so a pot that already has this one takes the other's in
 // trade.
 pub fn move_word(pots: Trio, seat: Seat, word: Word) -> Trio {
+  claim result.pots[seat].word == word
+
+  // No other word comes in, and none ends up in two pots.
+  claim every pot in result.pots {
+    pot.word == word or pots.pots.any(was => was.word == pot.word)
+  }
+
+  claim if has_no_word_twice(pots) { has_no_word_twice(result) }
+
   holder = trio.seats.first_where(other => pots.pots[other].word == word) else seat
   pots.with_word(holder, pots.pots[seat].word).with_word(seat, word)
+}
+
+spec fn has_no_word_twice(pots: Trio) -> Bool {
+  every later in 0..3 {
+    every earlier in 0..later { pots.pots[earlier].word != pots.pots[later].word }
+  }
 }

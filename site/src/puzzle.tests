@@ -20,6 +20,9 @@ expect described(sample(2, :zero)) == "1:??? 7:???"
 expect Puzzle("Too many marks", pantry.words_in("tent bat aa"), answer(), 5, :three) is none
 expect Puzzle("A missing word", pantry.words_in("tent cat aa"), answer(), 2, :three) is none
 
+expect Puzzle("A word twice", pantry.words_in("tent aa cat"), Trio("tent", "aa", "tent"), 1, :three)
+  is none
+
 test "a mark takes any word that fits its clue, but not nonsense" {
   other = Chart(Trio("cat", "aa", "tent"))
   expect sample(2, :zero).is_solved(other)

@@ -47,8 +47,8 @@ fn drawn(number: Number) -> Puzzle {
   }
 }
 
-test "a puzzle begins unsolved, and three hints solve it" {
-  chosen = numbered(each(1..=40))
+test "every puzzle begins unsolved, and three hints solve it" {
+  chosen = numbered(each(1..=last_number))
   var pots = chosen.opening()
   expect not chosen.is_solved(Chart(pots))
   for _ in 0..3 {

@@ -61,6 +61,10 @@ pub fn Trio.with_word(self, seat: Seat, word: Word) -> Trio {
 pub fn Trio.length(self, seat: Seat) -> Length { @pots[seat].word.size }
 
 pub fn Trio.has_different_lengths(self) -> Bool {
+  claim result == every later in 0..3 {
+    every earlier in 0..later { @pots[earlier].word.size != @pots[later].word.size }
+  }
+
   @length(0) != @length(1) and @length(1) != @length(2) and @length(0) != @length(2)
 }
 
