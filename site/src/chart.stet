@@ -69,11 +69,23 @@ pub fn Chart.score(self) -> Size {
 // The points that have been scored when this many beats of the cycle have gone by.
 pub fn Chart.score_after(self, count: Size) -> Size {
   require count <= @beats.size
+  claim result == different_words(@beats[..count])
 
   @beats[..count].count(beat => beat.outcome == :fresh)
 }
 
+// Each is counted on the first beat that spells it.
+spec fn different_words(beats: [Beat]) -> Int {
+  range_list(0, beats.size).count(
+    at => lexicon.is_word(beats[at].letters)
+      and every earlier in 0..at { beats[earlier].letters != beats[at].letters }
+  )
+}
+
 pub fn Chart.beats_of(self, word: Letters) -> List<Size> {
+  claim every at in 0..@beats.size { result.has(at) == (@trio.letters_at(at) == word) }
+  claim every at in result { at < @beats.size }
+
   @beats_where(beat => beat.letters == word)
 }
 

@@ -95,7 +95,7 @@ pub fn Puzzle.new(
 fn spread(order: Size, count: Size, places: Size) -> Size { order * places / count }
 
 proof fn spreads_apart(earlier: Size, later: Size, count: Size, places: Size) {
-  require earlier < later < count <= places
+  require earlier < later < count <= places <= horizon
   claim spread(earlier, count, places) < spread(later, count, places)
 }
 

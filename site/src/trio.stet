@@ -32,14 +32,26 @@ pub fn Pot.letter_at(self, beat: Size) -> u8 { @word[@place_at(beat)] }
 pub proof fn spells_in_order(pot: Pot, beat: u32) {
   claim pot.letter_at(pot.start) == pot.word[0]
   claim pot.place_at(Int(beat) + 1) == (pot.place_at(beat) + 1) % pot.word.size
+  claim pot.letter_at(pot.start + beat) == pot.word[beat % pot.word.size]
+
+  // The beats before its start have the end of the word.
+  claim every back in 1..=pot.start {
+    pot.letter_at(pot.start - back) == pot.word[pot.word.size - back]
+  }
 }
 
 // Starting a whole word later sounds just the same, so the start wraps around.
 pub fn Pot.shifted(self, beats: i8) -> Pot {
+  claim result.word == @word and (result.start - @start - beats) % @word.size == 0
+
   Pot { word: @word, start: (@start + beats).floor_mod(@word.size) }
 }
 
-pub fn Pot.with_word(self, word: Word) -> Pot { Pot { word, start: @start % word.size } }
+pub fn Pot.with_word(self, word: Word) -> Pot {
+  claim result.word == word and result.letter_at(@start) == word[0]
+
+  Pot { word, start: @start % word.size }
+}
 
 pub data Trio { pots: [Pot; 3] }
 pub Trio is Json
@@ -49,6 +61,10 @@ pub fn Trio.new(left: Word, middle: Word, right: Word) -> Trio {
 }
 
 pub fn Trio.with_pot(self, seat: Seat, pot: Pot) -> Trio {
+  claim every other in 0..3 {
+    result.pots[other] == if other == seat { pot } else { @pots[other] }
+  }
+
   var changed = self
   changed.pots[seat] = pot
   changed
@@ -72,6 +88,8 @@ pub fn Trio.has_different_lengths(self) -> Bool {
 pub type Letters = [u8; 3]
 
 pub fn Trio.letters_at(self, beat: Size) -> Letters {
+  claim every seat, pot in @pots { result[seat] == pot.letter_at(beat) }
+
   [@pots[0].letter_at(beat), @pots[1].letter_at(beat), @pots[2].letter_at(beat)]
 }
 

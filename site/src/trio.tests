@@ -29,3 +29,16 @@ test "a new word still begins on the beat that the old one did" {
 
 expect Trio("mud", "clay", "steam").has_different_lengths()
 expect not Trio("mud", "clay", "pot").has_different_lengths()
+
+test "the longest cycle is 280 beats" {
+  var longest = 0
+  for a in shortest_word..=longest_word {
+    for b in shortest_word..=longest_word {
+      for c in shortest_word..=longest_word {
+        longest = max(longest, least_common_multiple(a, b, c))
+      }
+    }
+  }
+
+  expect longest == 280
+}

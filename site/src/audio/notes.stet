@@ -30,11 +30,13 @@ pub fn sounds_at(chart: Chart, marks: [Mark], at: Size) -> List<Sound> {
   require at < chart.beats.size
   spec charted = chart.beats[at]
 
-  // Each pot plops the letter that the chart shows for it, and there are no other plops.
+  // Each pot plops the letter that the chart shows for it, accented if its word starts there, and
+  // there are no other plops.
   claim every seat in 0..3 {
-    result.get(seat) is some(:plop(pot, letter, _))
+    result.get(seat) is some(:plop(pot, letter, is_accented))
       and pot == seat
       and letter == charted.letters[seat]
+      and is_accented == (at % chart.trio.pots[seat].word.size == chart.trio.pots[seat].start)
   }
 
   claim every later in 3..result.size { result[later] is not :plop(_, _, _) }
@@ -43,6 +45,11 @@ pub fn sounds_at(chart: Chart, marks: [Mark], at: Size) -> List<Sound> {
   claim result.any(sound => sound is :chord(_)) == charted.is_word()
   claim result.any(sound => sound is :sparkle(_)) == (charted.outcome == :fresh)
   claim result.has(:bell) == marks.any(mark => mark.beat == at and mark.is_hit(chart))
+
+  // None of those sounds twice.
+  claim result.count(sound => sound is :chord(_)) <= 1
+  claim result.count(sound => sound is :sparkle(_)) <= 1
+  claim result.count(sound => sound is :bell) <= 1
 
   // Whatever the chart says, nonsense never gets a chord and a word never goes without one.
   claim result.any(sound => sound is :chord(_)) == lexicon.is_word(chart.trio.letters_at(at))
