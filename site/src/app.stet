@@ -1,6 +1,7 @@
 import widgets/tabs
 import widgets/toasts
 import widgets/tooltips
+import ./audio/notes
 import ./audio/speaker { Speaker }
 import ./audio/web_audio { WebAudio }
 import ./game
@@ -17,6 +18,10 @@ import ./views/vocabulary { Vocabulary }
 import ./views/word_list { WordList }
 
 with Speaker = WebAudio {}
+
+// Whatever is played was chosen by `notes.sounds_at`, and only one line says for which chart and marks.
+claim before Speaker.play(sounds, _) { player.sounds_at returned sounds }
+claim never uses notes.sounds_at except [player.sounds_at]
 
 // A beat that has begun is only cut off by Pause, by picking a beat, or by going back to beat 1, as
 // another game or puzzle does.

@@ -99,6 +99,30 @@ test "the chart flags the marked beats, and a bell rings on just those that are 
   expect tab.count(css(".beat .clue.hit")) == 3 and tab.count(css(".geyser")) == 2
 }
 
+test "a marked beat that's hit rings its bell, whichever way it's picked" {
+  tab = open_puzzle(1)
+  for _ in 0..3 { tab.click("Right pot earlier") }
+  tab.click("Beat 3 wants TAR, hit")
+  tab.click("Hear TAR")
+  tab.click(css("#beat-3"))
+  for key in ["right", "left"] { tab.press(key) }
+  tab.click("Beat 6 wants TEE, missed")
+  expect heard() == "TAR+*! TAR+*! TAR+*! PTC TAR+*! TEA+*"
+}
+
+test "a bell comes and goes with a change, on a beat that's already cued" {
+  (nudges, last_move, expected) =
+    each((2, "earlier", "PHA OET TAR+*!"), (3, "later", "PHT OEE TAE"))
+  tab = open_puzzle(1)
+  for _ in 0..nudges { tab.click("Right pot earlier") }
+  tab.click(css("#beat-1"))
+  tab.click("Play")
+  wait(200ms)
+  tab.click("Right pot {last_move}")
+  wait(400ms)
+  expect heard() == expected
+}
+
 test "a mark's letters light up as each pot comes right" {
   tab = open_puzzle(5)
   tab.click("Hint")
