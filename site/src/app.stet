@@ -19,13 +19,33 @@ import ./views/word_list { WordList }
 
 with Speaker = WebAudio {}
 
-// Whatever is played was chosen by `notes.sounds_at`, and only one line says for which chart and marks.
+// Whatever is played was chosen by `notes.sounds_at`, and only one line says for which chart and
+// marks. A swap always leaves a plop for each pot, so it can't silence a beat.
 claim before Speaker.play(sounds, _) { player.sounds_at returned sounds }
+claim before Speaker.replace(_, sounds) { player.sounds_at returned sounds and sounds.size >= 3 }
 claim never uses notes.sounds_at except [player.sounds_at]
 
 // A beat that has begun is only cut off by Pause, by picking a beat, or by going back to beat 1, as
 // another game or puzzle does.
 claim never uses Speaker.cancel except [player.toggle, player.rewind, player.go_to]
+
+// Only these controls can do any of those. None of them changes a pot, so nothing that does can cut
+// off a beat, however it goes about it. Keep them small, since each is let off all that it does.
+claim never uses Speaker.cancel except [
+  Transport,
+  keys.press,
+  GameTabs,
+  PlayableChart,
+  PlayableVocabulary,
+  puzzle_card.MarkButton,
+  puzzle_card.Chooser,
+  puzzle_card.NextButton,
+]
+
+// Nor can it take a beat away by another road, or add one.
+claim never uses Speaker.withdraw except [Transport]
+claim never uses Speaker.set_muted except [Transport, keys.press]
+claim never uses Speaker.play except [player.cue_beats, player.go_to]
 
 view Page() {
   <div class="page dark" on.keydown={keys.press(event)}>
@@ -34,15 +54,7 @@ view Page() {
         <h1>"Mud Pots Spell Together"</h1>
         <p>"Each pot repeats its word. When their letters read across as another, they sing."</p>
       </hgroup>
-      <tabs.Tabs
-        id="modes"
-        aria-label="Game"
-        items={game.Mode.all}
-        selected={game.mode}
-        on.select={game.set_mode(value)}
-      >
-        view label(mode) { {mode.label} }
-      </tabs.Tabs>
+      <GameTabs/>
       <WordList/>
       <Help/>
     </header>
@@ -50,6 +62,18 @@ view Page() {
     <toasts.ToastList/>
     <tooltips.Tooltips/>
   </div>
+}
+
+view GameTabs() {
+  <tabs.Tabs
+    id="modes"
+    aria-label="Game"
+    items={game.Mode.all}
+    selected={game.mode}
+    on.select={game.set_mode(value)}
+  >
+    view label(mode) { {mode.label} }
+  </tabs.Tabs>
 }
 
 view Board() {
@@ -70,15 +94,23 @@ view Board() {
         :puzzles => <PuzzleCard/>
       }
       <div class="vocabulary">
-        <Vocabulary chart={player.cycle} at={player.position} on.pick={player.go_to(value)}/>
+        <PlayableVocabulary/>
       </div>
     </div>
-    <BeatChart
-      chart={player.cycle}
-      marks={game.marks}
-      at={player.position}
-      on.toggle={player.toggle()}
-      on.pick={player.go_to(value)}
-    />
+    <PlayableChart/>
   </div>
+}
+
+view PlayableVocabulary() {
+  <Vocabulary chart={player.cycle} at={player.position} on.pick={player.go_to(value)}/>
+}
+
+view PlayableChart() {
+  <BeatChart
+    chart={player.cycle}
+    marks={game.marks}
+    at={player.position}
+    on.toggle={player.toggle()}
+    on.pick={player.go_to(value)}
+  />
 }

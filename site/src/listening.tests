@@ -23,9 +23,14 @@ pub Ear is Speaker {
   }
 
   fn replace(edit self, due: Duration, sounds: List<Sound>) -> Bool {
-    if due < speaker.now() + @delay + 30ms { return false }
-    order = @order_of(due)
-    if sounds.is_empty() { _ = @beats.remove(order) } else { @beats[order].sounds = sounds }
+    if @is_too_late(due) { return false }
+    @beats[@order_of(due)].sounds = sounds
+    true
+  }
+
+  fn withdraw(edit self, due: Duration) -> Bool {
+    if @is_too_late(due) { return false }
+    _ = @beats.remove(@order_of(due))
     true
   }
 
@@ -40,6 +45,8 @@ pub Ear is Speaker {
 
   fn set_muted(self, _is_muted: Bool) {}
 }
+
+fn Ear.is_too_late(self, due: Duration) -> Bool { due < speaker.now() + @delay + 30ms }
 
 fn Ear.order_of(self, due: Duration) -> Size {
   @beats.find_last_where(beat => beat.at == due) else panic("no beat is due at {due}")

@@ -48,10 +48,21 @@ pub live cycle = @held else game.cycle
 pub live position: Size = @sounded % @cycle.beats.size
 
 pub fn toggle() {
+  if @is_playing { pause() } else { play() }
+}
+
+// This is why `play` has nothing to take back.
+tested claim @is_playing or (@cues.is_empty() and @held is none)
+
+fn play() {
   Speaker.wake()
-  take_back()
-  @is_playing = not @is_playing
+  @is_playing = true
   @next_due = speaker.now()
+}
+
+fn pause() {
+  take_back()
+  @is_playing = false
 }
 
 pub fn rewind() {
@@ -67,7 +78,7 @@ pub fn play_from_top() {
   for edit cue in @cues { cue.next = 0 }
   update_cues()
   if @held is none { @sounded = 0 }
-  if not @is_playing { toggle() }
+  if not @is_playing { play() }
 }
 
 // Sounds one beat at once. If the pots are playing, they go on from there.
@@ -83,7 +94,7 @@ pub fn go_to(picked: Size) {
 // The next beat keeps its time. Those after it are withdrawn if they can be, and cued again.
 pub fn set_tempo(beats_a_minute: Tempo) {
   @tempo = beats_a_minute
-  while @cues.size > 1 and Speaker.replace(@cues[@cues.size - 1].due, []) { _ = @cues.pop() }
+  while @cues.size > 1 and Speaker.withdraw(@cues[@cues.size - 1].due) { _ = @cues.pop() }
 }
 
 pub fn toggle_mute() {

@@ -9,12 +9,16 @@ pub port Speaker {
   lag() -> Duration?
 
   // Plays some sounds together, to be heard at a time, or as soon after it as they can be. Returns
-  // when they're due, by which `replace` and `cancel` know them.
+  // when they're due, by which the next three operations know them.
   play(sounds: List<Sound>, at: Duration) -> Duration
 
   // Swaps the sounds that are due at a time for others. If it's too late for that, it leaves them
   // whole and returns false.
   replace(due: Duration, sounds: List<Sound>) -> Bool
+
+  // Takes back the sounds that are due at a time. It too leaves them whole and returns false if
+  // it's too late.
+  withdraw(due: Duration) -> Bool
 
   // Silences the sounds that are due at a time, even if they've begun.
   cancel(due: Duration)

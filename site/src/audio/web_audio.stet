@@ -40,6 +40,10 @@ pub WebAudio is Speaker {
     if edit web_audio.mixer is some(mixer) { mixer.replace(due, sounds) } else { true }
   }
 
+  fn withdraw(self, due: Duration) -> Bool {
+    if edit web_audio.mixer is some(mixer) { mixer.replace(due, []) } else { true }
+  }
+
   fn cancel(self, due: Duration) {
     if web_audio.mixer is some(mixer) { mixer.cancel(due) }
   }

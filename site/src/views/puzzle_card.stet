@@ -37,9 +37,7 @@ pub view PuzzleCard() {
         if game.is_solved { "Solved!" } else { "{@hits} of {@current.marks.size} marks hit" }
       </p>
       if game.is_solved {
-        <button class="primary small" on.click={open_unsolved(puzzle_play.number + 1)}>
-          "Next puzzle"<Icon name={icons.arrow_right}/>
-        </button>
+        <NextButton/>
       } else {
         <button class="small" on.click={give_hint()}><Icon name={icons.lightbulb}/>"Hint"</button>
       }
@@ -99,6 +97,12 @@ view Chooser() {
       "More"
     </button>
   </nav>
+}
+
+view NextButton() {
+  <button class="primary small" on.click={open_unsolved(puzzle_play.number + 1)}>
+    "Next puzzle"<Icon name={icons.arrow_right}/>
+  </button>
 }
 
 fn open_unsolved(from: Int) { game.open_puzzle(puzzle_play.first_unsolved(from)) }
