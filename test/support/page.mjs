@@ -47,7 +47,8 @@ export async function runInPage(work, options = {}) {
     `--user-data-dir=${profile}`,
     `http://127.0.0.1:${server.address().port}/`,
   ], { stdio: "ignore" })
-  process.on("exit", () => browser.kill())
+  const stop = () => browser.kill()
+  process.on("exit", stop)
 
   if (await once(browser, "spawn").then(() => false, () => true)) {
     await writeFile(process.env.SKIP_FILE, "Chromium wasn't found.")
@@ -57,8 +58,9 @@ export async function runInPage(work, options = {}) {
   const exited = once(browser, "exit").then(() => ({ error: "Chromium stopped early." }))
   setTimeout(() => report.resolve({ error: "The page never reported." }), 90_000).unref()
   const { result, error } = await Promise.race([report.promise, exited])
-  browser.kill()
+  stop()
   await exited
+  process.off("exit", stop)
   server.close()
   await rm(profile, { recursive: true, force: true, maxRetries: 10 })
 
