@@ -4,6 +4,7 @@ import ./audio/speaker { Speaker }
 import ./chart { Chart }
 import ./collection
 import ./game
+import ./puzzle { Mark }
 
 // In beats a minute.
 pub const slowest = 60
@@ -17,13 +18,15 @@ const lead = 60ms
 // It's given each beat this long before the sound has to set out, so a busy page doesn't delay one.
 const notice = 500ms
 
-// A beat that the speaker has been given. It keeps the chart that its sounds came from, and `next`
-// is the beat that follows it.
-data Cue { chart: Chart, beat: Size, next: Size, due: Duration }
+// A beat that the speaker has been given. It keeps the chart and the marks that its sounds came
+// from, and `next` is the beat that follows it.
+data Cue { chart: Chart, marks: List<Mark>, beat: Size, next: Size, due: Duration }
 
 fn Cue.new(beat: Size, due: Duration) -> Cue {
-  Cue { chart: game.cycle, beat, next: beat + 1, due }
+  Cue { chart: game.cycle, marks: game.marks, beat, next: beat + 1, due }
 }
+
+fn Cue.is_current(self) -> Bool { @chart.trio == game.pots and @marks == game.marks }
 
 pub var is_playing = false
 pub var is_muted = false
@@ -66,7 +69,7 @@ fn pause() {
 }
 
 pub fn rewind() {
-  if @cues.first() is some(cue) and (cue.beat != 0 or cue.chart.trio != game.pots) { take_back() }
+  if @cues.first() is some(cue) and (cue.beat != 0 or not cue.is_current()) { take_back() }
   @held = none
   @sounded = 0
   @upcoming = 0

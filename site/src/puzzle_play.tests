@@ -180,3 +180,18 @@ test "hitting the only mark that a short cycle reaches doesn't solve a puzzle" {
   expect tab.count(css(".beat")) == 6 and tab.count(css(".beat .clue:not(.hit)")) == 0
   expect tab.is_visible("1 of 5 marks hit") and tab.is_visible("Puzzle 4, not solved")
 }
+
+test "changing games just before beat 1 gets its bell right, even if both have the same pots" {
+  (from, to, expected) = each(("Puzzles", "Free play", "NIL+*"), ("Free play", "Puzzles", "NIL+*!"))
+  tab = open_tab("/?pots=snail.5-ripple.6-eel.2")
+  tab.click("Puzzles")
+  tab.click("Puzzle 3, not solved")
+  for _ in 0..3 { tab.click("Hint") }
+  tab.click(from)
+  tab.click(css("#beat-30"))
+  wait(390ms)
+  tab.click(to)
+  wait(100ms)
+  expect tab.is_visible("Beat 1 of 30") and heard().ends_with(" {expected}")
+  expect tab.count(css("#beat-1 .hit")) == expected.bytes.count(byte => byte == '!')
+}
