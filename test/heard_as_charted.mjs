@@ -2,15 +2,8 @@
 // The page tests listen to a fake speaker. This checks that the real one sounds all that the chart
 // shows, when it's shown, and nothing else.
 import assert from "node:assert/strict"
-import { click, enter, record } from "./support/studio.mjs"
-
-const playOrPause = click(".play")
-const tempo = beatsAMinute => enter("[aria-label=Tempo]", beatsAMinute)
-const word = (seat, text) => enter(`.control.seat-${seat} .pot-word`, text)
-const later = seat => click(`.control.seat-${seat} [aria-label$=later]`)
-const beat = number => click(`#beat-${number}`)
-const toTheTop = click("[aria-label='Back to beat 1']")
-const puzzles = click("[role=tab][aria-selected=false]")
+import { beat, later, otherGame, playOrPause, tempo, toTheTop, word } from "./support/controls.mjs"
+import { record } from "./support/studio.mjs"
 
 {
   const words = [word(0, "bat"), later(0), later(0), word(1, "aa"), word(2, "tent")]
@@ -28,7 +21,7 @@ const puzzles = click("[role=tab][aria-selected=false]")
 }
 
 {
-  const steps = [puzzles, beat(3), 400, later(2), 2300, playOrPause, beat(6)]
+  const steps = [otherGame, beat(3), 400, later(2), 2300, playOrPause, beat(6)]
   const { beats } = await record("A puzzle's bells", steps)
   assert.equal(beats, "TAA PHR OEC TAR+*! PTA OHT TEE+*! TEE+*!")
 }
@@ -39,7 +32,7 @@ for (const lag of [0, 200, 500]) {
     tempo(60), playOrPause, 760, beat(9),
     700, playOrPause, 1000,
     playOrPause, 760, toTheTop,
-    1000, puzzles,
+    1000, otherGame,
     1000, playOrPause,
   ], { lag })
   assert.equal(beats, "MOM+* MID+* WSM MOM+* PHC")

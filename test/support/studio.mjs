@@ -89,6 +89,9 @@ async function perform({ steps, lag, rate, length }) {
       continue
     }
 
+    // Two beats that began together couldn't be told apart.
+    if (step.picksABeat && now - shown.at(-1)?.at < 12) await wait(12)
+
     const element = document.querySelector(step.target)
     if (step.value === undefined) {
       element.click()
@@ -98,7 +101,7 @@ async function perform({ steps, lag, rate, length }) {
       element.form?.requestSubmit()
     }
 
-    isPicked = true
+    isPicked = step.picksABeat === true
     await settle()
     isPicked = false
   }
@@ -145,17 +148,13 @@ function onset(channels, from = 0) {
   return Infinity
 }
 
-// A step is a wait in milliseconds, or one of these.
-export const click = target => ({ target })
-export const enter = (target, value) => ({ target, value })
-
-// Takes the steps, and then takes each beat that was shown out of the recording, which has to leave
+// Takes the steps, each of which is a wait in milliseconds or one of controls.mjs. Then it takes each beat that was shown out of the recording, which has to leave
 // silence. Returns the beats, such as "TAR+*!" for a chord, a sparkle and a bell, and the gaps
 // between them.
 export async function record(name, steps, { lag = 0 } = {}) {
   // The output has started before the first step, and sounds that were wrongly left have time to come.
   steps = [1000, ...steps, 2000]
-  const length = steps.reduce((total, step) => total + (typeof step === "number" ? step + 10 : 0), 0)
+  const length = steps.reduce((total, step) => total + (typeof step === "number" ? step + 4 : 12), 0)
   const { shown, endedAt, channels } = await runInPage(perform, { steps, lag, rate, length })
 
   const session = `${name}, with ${lag} ms of lag`

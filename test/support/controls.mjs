@@ -1,0 +1,14 @@
+// The steps that studio.mjs can take.
+const click = target => ({ target })
+const enter = (target, value) => ({ target, value })
+
+export const playOrPause = click(".play")
+export const tempo = beatsAMinute => enter("[aria-label=Tempo]", beatsAMinute)
+export const word = (seat, text) => enter(`.control.seat-${seat} .pot-word`, text)
+export const later = seat => click(`.control.seat-${seat} [aria-label$=later]`)
+export const beat = number => ({ target: `#beat-${number}`, picksABeat: true })
+export const toTheTop = click("[aria-label='Back to beat 1']")
+export const otherGame = click("[role=tab][aria-selected=false]")
+export const puzzle = number => click(`.pip:nth-child(${number})`)
+export const hintOrNext = click("[aria-label=Puzzle] footer button")
+export const startOver = click("[aria-label='Start over']")
