@@ -121,6 +121,29 @@ test "a late change shows in its control at once, and in the chart after the bea
   expect shown(tab) == "MLU" and tab.is_visible("Beat 5 of 12")
 }
 
+test "the score, the vocabulary and the timeline wait with the chart for a late change" {
+  tab = change_too_late()
+  wait(400ms)
+  expect tab.texts(css(".score")) == ["12 words a cycle"] and tab.count(css("td .word")) == 12
+  expect tab.attribute(css(".overview .track"), "d") == "M0 5H60"
+  wait(10ms)
+  expect tab.texts(css(".score")) == ["3 words a cycle"]
+  expect tab.texts(css("td .word")) == ["RAM", "WAD", "RAD"]
+  expect tab.attribute(css(".overview .track"), "d") == "M0 5H12"
+}
+
+test "a late change shows on the puzzle's card at once, and the beat that it missed keeps its bell" {
+  tab = open_tab("/")
+  tab.click("Puzzles")
+  for _ in 0..3 { tab.click("Right pot earlier") }
+  start_playing(tab)
+  wait(2 * 400ms - 10ms)
+  tab.click("Right pot later")
+  expect tab.is_visible("0 of 3 marks hit") and tab.is_visible("Beat 3 wants TAR, missed")
+  wait(10ms)
+  expect shown(tab) == "TAR+*!" and heard() == "PHT OEE TAR+*!"
+}
+
 test "Pause draws a late change, and Play goes on with it" {
   tab = change_too_late()
   tab.click("Pause")

@@ -32,6 +32,19 @@ test "pausing neither repeats a beat nor skips one" {
   expect tab.is_visible(role(:img, "The pots show ASD")) and tab.count(css(".singing")) == 0
 }
 
+test "Pause cuts off a beat that has set out for the ear, and Play gives it again whole"
+    with Speaker = Ear { delay: 200ms } {
+  tab = open_tab("/")
+  tab.click("Play")
+  wait(500ms)
+  tab.click("Pause")
+  wait(1s)
+  expect tab.is_visible("Beat 1 of 60")
+  tab.click("Play")
+  wait(300ms)
+  expect heard() == "MOM+* WAU(cut off) WAU" and tab.is_visible("Beat 2 of 60")
+}
+
 test "after the last beat the cycle begins again, and its words score afresh" {
   tab = open_tab("/")
   tab.click("Play")

@@ -136,6 +136,8 @@ test "the chart says when the cycle is too short to reach a mark" {
   tab.type("Middle pot", "NET")
   expect tab.texts(css(".out-of-reach"))
     == ["This cycle is too short to reach the mark on beat 18."]
+  tab.click(css("[aria-label^='Beat 18 wants']"))
+  expect heard() == ""
 }
 
 test "a puzzle that's partly right counts its hits, and earns no medal" {

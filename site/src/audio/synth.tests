@@ -44,3 +44,24 @@ test "a word's first letter is louder" {
 test "the pots go up in pitch from left to right" (letter: u8) {
   expect pitch_of(0, letter) < pitch_of(1, letter) < pitch_of(2, letter)
 }
+
+test "no two sounds are the same" {
+  var sounds: List<Sound> = [:bell]
+  for harmony in Harmony.all { sounds += [:chord(harmony), :sparkle(harmony)] }
+  for seat in trio.seats {
+    for letter in "abcdefghijklmnopqrstuvwxyz".bytes { sounds.push(:plop(seat, letter, false)) }
+  }
+
+  waves = Set.of(sounds.map(sound => render(sound).map(sample => (sample * 1000.0).to_int())))
+  expect waves.size == sounds.size
+}
+
+test "every chord has its own tones, and its sparkle has them an octave up" {
+  harmony = each(Harmony.all)
+  (sound, octave) = each((Sound.chord(harmony), 1.0), (Sound.sparkle(harmony), 2.0))
+  samples = render(sound)
+  for tone in harmony.tones {
+    pitch = octave * 440.0 * (F64(tone - 9) / 12.0).exp2()
+    expect strength(samples, pitch) > 5.0 * strength(samples, pitch * 1.0595)
+  }
+}
