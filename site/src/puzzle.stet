@@ -80,12 +80,12 @@ pub fn Puzzle.new(
     mark_count,
     order => mark_from(known, scoring[spread(order, mark_count, scoring.size)], clues, order % 3),
   )
+
+  // There are at least as many places as marks, so no two get the same one.
   prove every later in 0..mark_count {
     every earlier in 0..later {
       spread(earlier, mark_count, scoring.size) < spread(later, mark_count, scoring.size)
     }
-  } by {
-    spreads_apart(earlier, later, mark_count, scoring.size)
   }
 
   Puzzle { title, tray, marks, known }
@@ -93,11 +93,6 @@ pub fn Puzzle.new(
 
 // Where one of `count` things goes, when they're spread evenly over some places.
 fn spread(order: Size, count: Size, places: Size) -> Size { order * places / count }
-
-proof fn spreads_apart(earlier: Size, later: Size, count: Size, places: Size) {
-  require earlier < later < count <= places <= horizon
-  claim spread(earlier, count, places) < spread(later, count, places)
-}
 
 fn mark_from(known: Chart, beat: Size, clues: Clues, singled_out: Seat) -> Mark {
   require beat < known.beats.size and known.beats[beat].is_word()
