@@ -21,15 +21,15 @@ with Speaker = WebAudio {}
 
 // Whatever is played was chosen by `notes.sounds_at`, and only one line says for which chart and
 // marks. A swap always leaves a plop for each pot, so it can't silence a beat.
-claim before Speaker.play(sounds, _) { player.sounds_at returned sounds }
-claim before Speaker.replace(_, sounds) { player.sounds_at returned sounds and sounds.size >= 3 }
+claim before Speaker.play(sounds, _) { notes.sounds_at returned sounds }
+claim before Speaker.replace(_, sounds) { notes.sounds_at returned sounds and sounds.size >= 3 }
 claim never uses notes.sounds_at except [player.sounds_at]
 
 // A beat that has begun is only cut off by Pause, by picking a beat, or by going back to beat 1, as
 // another game or puzzle does.
 claim never uses Speaker.cancel except [player.toggle, player.rewind, player.go_to]
 
-// Only these controls can do any of those. None of them changes a pot, so nothing that does can cut
+// Only these controls can do any of those. None of them edits a pot, so nothing that does can cut
 // off a beat, however it goes about it. Keep them small, since each is let off all that it does.
 claim never uses Speaker.cancel except [
   Transport,
