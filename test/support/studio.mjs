@@ -3,7 +3,7 @@ import assert from "node:assert/strict"
 import { execFileSync } from "node:child_process"
 import { runInPage } from "./page.mjs"
 
-const printed = execFileSync("stet", ["run", "test/support/samples.stet"], { maxBuffer: 1 << 26 })
+const printed = execFileSync("stet", ["run", "reference/samples.stet"], { maxBuffer: 1 << 26 })
 const reference = new Map(String(printed).split("\n").map(line => line.split(" ")))
 const rate = Number(reference.get("rate"))
 
@@ -148,9 +148,9 @@ function onset(channels, from = 0) {
   return Infinity
 }
 
-// Takes the steps, each of which is a wait in milliseconds or one of controls.mjs. Then it takes each beat that was shown out of the recording, which has to leave
-// silence. Returns the beats, such as "TAR+*!" for a chord, a sparkle and a bell, and the gaps
-// between them.
+// Takes the steps, each of which is a wait in milliseconds or one of controls.mjs. Then it takes
+// each beat that was shown out of the recording, which has to leave silence. Returns the beats,
+// such as "TAR+*!" for a chord, a sparkle and a bell, and the gaps between them.
 export async function record(name, steps, { lag = 0 } = {}) {
   // The output has started before the first step, and sounds that were wrongly left have time to come.
   steps = [1000, ...steps, 2000]

@@ -1,5 +1,6 @@
-// Prints what every sound should be, for studio.mjs to compare with what the page plays. Each line
-// is a name and a value, such as "plop-0-M-accented" and its samples, or "MOM" and its harmony.
+// Prints what every sound should be, for test/support/studio.mjs to compare with what the page
+// plays. Each line is a name and a value, such as "plop-0-M-accented" and its samples, or "MOM" and
+// its harmony.
 import codec
 import /site/src/audio/notes { Harmony, Sound }
 import /site/src/audio/synth
