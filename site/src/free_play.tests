@@ -55,6 +55,17 @@ test "a shared link brings a friend the same pots, without costing them their ow
   expect words(friend) == "warm oasis mud"
 }
 
+test "the player's own pots are still there after a look at a friend's" {
+  tab = open_tab("/")
+  fill_pots(tab, "salt", "audio", "ann")
+  link_tab = open_tab("/?pots=hot.1-lava.1-steam.1")
+  expect words(link_tab) == "hot lava steam"
+  link_tab.close()
+  expect words(tab) == "salt audio ann"
+  tab.reload()
+  expect words(tab) == "salt audio ann"
+}
+
 test "a damaged link or a damaged save leaves the opening words" {
   tab = open_blank_tab()
   tab.store(:local, "pots", `{"pots":[{"word":"hot","start":3},{"word":"lava"},{"word":"steam"}]}`)
