@@ -4,6 +4,7 @@ import widgets/tooltips
 import ./audio/notes
 import ./audio/speaker { Speaker }
 import ./audio/web_audio { WebAudio }
+import ./collection
 import ./game
 import ./keys
 import ./player
@@ -46,6 +47,16 @@ claim never uses Speaker.cancel except [
 claim never uses Speaker.withdraw except [Transport]
 claim never uses Speaker.set_muted except [Transport, keys.press]
 claim never uses Speaker.play except [player.cue_beats, player.go_to]
+
+// Apart from the words that are heard, nothing that's saved changes unless the player changes a pot
+// by one of these controls. None of them is among those that may cancel a beat.
+claim never uses Storage.set except [
+  PotControls,
+  ScoreCard,
+  puzzle_card.HintButton,
+  puzzle_card.StartOverButton,
+  collection.hear,
+]
 
 view Page() {
   <div class="page dark" on.keydown={keys.press(event)}>

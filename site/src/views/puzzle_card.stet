@@ -36,19 +36,8 @@ pub view PuzzleCard() {
       <p class="progress" role="status">
         if game.is_solved { "Solved!" } else { "{@hits} of {@current.marks.size} marks hit" }
       </p>
-      if game.is_solved {
-        <NextButton/>
-      } else {
-        <button class="small" on.click={give_hint()}><Icon name={icons.lightbulb}/>"Hint"</button>
-      }
-      <button
-        class="ghost icon small"
-        aria-label="Start over"
-        data-tip="Start over"
-        on.click={game.try_answer(@current.opening())}
-      >
-        <Icon name={icons.rotate_ccw}/>
-      </button>
+      if game.is_solved { <NextButton/> } else { <HintButton/> }
+      <StartOverButton/>
     </footer>
   </section>
 }
@@ -102,6 +91,21 @@ view Chooser() {
 view NextButton() {
   <button class="primary small" on.click={open_unsolved(puzzle_play.number + 1)}>
     "Next puzzle"<Icon name={icons.arrow_right}/>
+  </button>
+}
+
+view HintButton() {
+  <button class="small" on.click={give_hint()}><Icon name={icons.lightbulb}/>"Hint"</button>
+}
+
+view StartOverButton() {
+  <button
+    class="ghost icon small"
+    aria-label="Start over"
+    data-tip="Start over"
+    on.click={game.try_answer(puzzle_play.current.opening())}
+  >
+    <Icon name={icons.rotate_ccw}/>
   </button>
 }
 
