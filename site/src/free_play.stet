@@ -18,10 +18,14 @@ var history = undo.History<Trio>.new()
 live saved_pots = storage.slot("pots", opening, on.outside_change: @history.clear())
 live saved_best = storage.slot("best", opening)
 
-pub live pots = @saved_pots.value
+// A friend's pots are kept only in the address, so the player's own are safe until one is changed.
+live shared = link.decode(router.query("pots") else "")
+live is_visiting = @pots != @saved_pots.value
+
+pub live pots = @shared else @saved_pots.value
 pub live best = @saved_best.value
 pub live best_score = Chart(@best).score()
-pub live can_undo = @history.can_undo()
+pub live can_undo = @is_visiting or @history.can_undo()
 
 pub fn arrange(next: Trio) {
   put(next)
@@ -30,11 +34,14 @@ pub fn arrange(next: Trio) {
 
 fn put(next: Trio) {
   if next == @pots { return }
+  if @is_visiting { @history.record(@saved_pots.value) }
   @history.record(@pots)
   @saved_pots.set(next)
+  leave_link()
 }
 
 pub fn step_back() {
+  if @is_visiting { return leave_link() }
   var earlier = copy @pots
   if @history.undo(edit earlier) { @saved_pots.set(earlier) }
 }
@@ -44,15 +51,12 @@ pub fn surprise() {
   arrange(pantry.lively_trio(edit rng))
 }
 
-// A friend's pots don't count as the player's best, and Undo brings back what they replaced. The
-// address is then cleared, or a reload would throw away the changes made since.
-task open_link {
-  code = router.query("pots") else return
-  if link.decode(code) is some(shared) {
-    put(shared)
-  } else {
-    toasts.show("That link is damaged, so the pots have kept their words.", kind: :warning)
-  }
+fn leave_link() {
+  if router.query("pots") is not none { router.replace("/") }
+}
 
-  router.replace("/")
+task check_link {
+  if router.query("pots") is none or @shared is not none { return }
+  toasts.show("That link is damaged, so the pots have kept their words.", kind: :warning)
+  leave_link()
 }

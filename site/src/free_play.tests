@@ -50,9 +50,11 @@ test "a shared link brings a friend the same pots, without costing them their ow
 
   friend = open_tab("/?pots=salt.1-audio.2-pot.1", browser: "friend")
   expect friend.texts(css(".beat")) == tab.texts(css(".beat"))
-  expect friend.address() == "/" and friend.is_visible("Your best: 12")
+  expect friend.is_visible("Your best: 12")
+  friend.reload()
+  expect words(friend) == "salt audio pot"
   friend.click("Undo")
-  expect words(friend) == "warm oasis mud"
+  expect words(friend) == "warm oasis mud" and friend.address() == "/"
 }
 
 test "the player's own pots are still there after a look at a friend's" {
@@ -64,6 +66,25 @@ test "the player's own pots are still there after a look at a friend's" {
   expect words(tab) == "salt audio ann"
   tab.reload()
   expect words(tab) == "salt audio ann"
+}
+
+test "a change to a friend's pots is kept, and Undo goes back through theirs to the player's own" {
+  tab = open_tab("/?pots=hot.1-lava.1-steam.1")
+  tab.type("Left pot", "wet")
+  tab.press("enter")
+  expect tab.address() == "/" and words(open_tab("/")) == "wet lava steam"
+  tab.click("Undo")
+  expect words(tab) == "hot lava steam"
+  tab.click("Undo")
+  expect words(tab) == "warm oasis mud" and tab.is_disabled("Undo")
+}
+
+test "a link to the player's own pots has nothing to undo, and doesn't hold back a change" {
+  tab = open_tab("/?pots=warm.2-oasis.1-mud.1")
+  expect tab.is_disabled("Undo")
+  tab.click("Left pot later")
+  tab.reload()
+  expect tab.texts(css(".start"))[0] == "starts on beat 3"
 }
 
 test "a damaged link or a damaged save leaves the opening words" {
