@@ -87,6 +87,15 @@ test "a link to the player's own pots has nothing to undo, and doesn't hold back
   expect tab.texts(css(".start"))[0] == "starts on beat 3"
 }
 
+test "nudging a friend's pots doesn't put them in place of the player's best" {
+  tab = open_tab("/")
+  fill_pots(tab, "salt", "audio", "pot")
+  tab.visit("/?pots=broth.1-sequoia.1-drumbeat.1")
+  tab.click("Left pot later")
+  tab.click("Your best: 20")
+  expect words(tab) == "salt audio pot"
+}
+
 test "a damaged link or a damaged save leaves the opening words" {
   tab = open_blank_tab()
   tab.store(:local, "pots", `{"pots":[{"word":"hot","start":3},{"word":"lava"},{"word":"steam"}]}`)
