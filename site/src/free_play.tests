@@ -1,6 +1,7 @@
+import random
 import test_tabs { css, open_blank_tab, open_tab }
 import ./audio/speaker { Speaker }
-import ./listening { Ear, fill_pots, words }
+import ./listening { Ear, enter, fill_pots, words }
 
 with test_tabs, Speaker = Ear {}
 
@@ -70,8 +71,7 @@ test "the player's own pots are still there after a look at a friend's" {
 
 test "a change to a friend's pots is kept, and Undo goes back through theirs to the player's own" {
   tab = open_tab("/?pots=hot.1-lava.1-steam.1")
-  tab.type("Left pot", "wet")
-  tab.press("enter")
+  enter(tab, "Left pot", "wet")
   expect tab.address() == "/" and words(open_tab("/")) == "wet lava steam"
   tab.click("Undo")
   expect words(tab) == "hot lava steam"
@@ -94,6 +94,27 @@ test "nudging a friend's pots doesn't put them in place of the player's best" {
   tab.click("Left pot later")
   tab.click("Your best: 20")
   expect words(tab) == "salt audio pot"
+}
+
+// These lengths share no factor, so no starting beat makes any more words than another.
+test "a friend's score isn't the player's best, however the same words are put back" {
+  var rng = random.new(each(0..6))
+  tab = open_tab("/?pots=salt.1-audio.1-pot.1")
+  for _ in 0..8 {
+    field = ["Left pot", "Middle pot", "Right pot"][rng.below(3)]
+    match rng.below(4) {
+      0 | 1 => tab.click("{field} {["earlier", "later"][rng.below(2)]}")
+      2 => enter(tab, field, tab.value(field))
+      else => tab.reload()
+    }
+
+    expect tab.texts(css(".score")) == ["20 words a cycle"] and tab.is_visible("Your best: 12")
+  }
+
+  enter(tab, "Right pot", "drumbeat")
+  enter(tab, "Left pot", "broth")
+  enter(tab, "Middle pot", "sequoia")
+  expect tab.is_visible("Your best: 65")
 }
 
 test "a damaged link or a damaged save leaves the opening words" {

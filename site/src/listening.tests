@@ -80,11 +80,15 @@ pub fn words(tab: BrowserTab) -> Text {
   ["Left pot", "Middle pot", "Right pot"].map(field => tab.value(field)).join(" ")
 }
 
+pub fn enter(tab: BrowserTab, field: Str, word: Str) {
+  tab.type(field, word)
+  tab.press("enter")
+}
+
 // Puts three words in the pots of a page that has just opened, all starting on beat 1.
 pub fn fill_pots(tab: BrowserTab, left: Str, middle: Str, right: Str) {
   tab.click("Left pot earlier")
   for (field, word) in [("Left pot", left), ("Middle pot", middle), ("Right pot", right)] {
-    tab.type(field, word)
-    tab.press("enter")
+    enter(tab, field, word)
   }
 }
