@@ -28,12 +28,12 @@ pub live best_score = Chart(@best).score()
 pub live can_undo = @is_visiting or @history.can_undo()
 
 pub fn arrange(next: Trio) {
-  put(next)
-  if Chart(next).score() > @best_score { @saved_best.set(next) }
-}
-
-fn put(next: Trio) {
   if next == @pots { return }
+
+  // A score that the pots had already may be a friend's, which doesn't count as the player's best.
+  score = Chart(next).score()
+  if score > @best_score and score != Chart(@pots).score() { @saved_best.set(next) }
+
   if @is_visiting { @history.record(@saved_pots.value) }
   @history.record(@pots)
   @saved_pots.set(next)
