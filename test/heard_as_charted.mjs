@@ -2,7 +2,7 @@
 // The page tests listen to a fake speaker. This checks that the real one sounds all that the chart
 // shows, when it's shown, and nothing else.
 import assert from "node:assert/strict"
-import { beat, later, otherGame, playOrPause, tempo, toTheTop, word } from "./support/controls.mjs"
+import { beat, later, otherGame, outputStops, playOrPause, tempo, toTheTop, word } from "./support/controls.mjs"
 import { record } from "./support/studio.mjs"
 
 {
@@ -53,4 +53,14 @@ for (const lag of [0, 200, 500]) {
   const { beats, gaps } = await record("A new tempo", steps)
   assert.equal(beats, "MOM+* WAU ASD RIM+*")
   assert.deepEqual(gaps, [400, 250, 250])
+}
+
+// A picked beat waits a moment for the output to start, and so does Play.
+for (const lag of [0, 200]) {
+  const { beats } = await record("An output that's slow to start", [
+    outputStops(600), beat(4), 200, beat(9), 1000,
+    outputStops(3000), beat(12), 4000,
+    outputStops(600), toTheTop, playOrPause, 1200, playOrPause,
+  ], { lag })
+  assert.equal(beats, "MID+* MOM+* WAU")
 }

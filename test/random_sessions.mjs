@@ -34,3 +34,12 @@ for (const lag of [0, 200, 500]) {
   const { gaps } = await record("Every control", [...openPuzzle, ...steps])
   assert(gaps.length > 60, `Only ${gaps.length} beats were heard.`)
 }
+
+// However the output stops, each beat is heard when it's shown or not at all.
+for (const lag of [0, 200]) {
+  const steps = drawSteps(120, () => below(6) > 0
+    ? oneOf([changeAPot(), changeAPot(), [controls.tempo(oneOf([120, 300]))], [400]])
+    : [oneOf([controls.outputStops, controls.awayAndBack])(1 + below(1500))])
+  const { gaps } = await record("Stopping", [...openPuzzle, controls.playOrPause, ...steps], { lag })
+  assert(gaps.length > 20, `With ${lag} ms of lag, only ${gaps.length} beats were heard.`)
+}

@@ -12,3 +12,7 @@ export const otherGame = click("[role=tab][aria-selected=false]")
 export const puzzle = number => click(`.pip:nth-child(${number})`)
 export const hintOrNext = click("[aria-label=Puzzle] footer button")
 export const startOver = click("[aria-label='Start over']")
+
+// These are the browser's doing. The steps after a stop go on while it lasts.
+export const outputStops = ms => ({ stopsFor: ms })
+export const awayAndBack = ms => ({ leavesFor: ms })

@@ -7,6 +7,9 @@ const printed = execFileSync("stet", ["run", "reference/samples.stet"], { maxBuf
 const reference = new Map(String(printed).split("\n").map(line => line.split(" ")))
 const rate = Number(reference.get("rate"))
 
+// The page cues a beat at most this many milliseconds before it has to set out.
+const notice = 500
+
 // This runs in the page. The page's clock and Chromium's audio renderer are moved on together, a few
 // milliseconds at a time, so a busy machine makes the same recording as an idle one.
 async function perform({ steps, lag, rate, length }) {
@@ -22,8 +25,22 @@ async function perform({ steps, lag, rate, length }) {
   const resume = context.resume.bind(context)
   context.resume = async () => {}
   context.baseLatency = tickMs / 1000
-  context.getOutputTimestamp = () => ({ contextTime: Math.max(now - lag, 0) / 1000, performanceTime: now })
   window.AudioContext = function () { return context }
+
+  // While the output is stopped, its clock stands still and its timestamp goes stale.
+  let rendered = 0, stop
+  const stops = []
+  context.getOutputTimestamp = () => (
+    { contextTime: Math.max(rendered - lag, 0) / 1000, performanceTime: stop?.from ?? now }
+  )
+  Object.defineProperty(context, "state", { get: () => stop ? "suspended" : "running" })
+  context.addEventListener("statechange", event => event.isTrusted && event.stopImmediatePropagation())
+
+  function setStop(next) {
+    if (stop) stops.push({ ...stop, to: now })
+    stop = next
+    context.dispatchEvent(new Event("statechange"))
+  }
 
   // With no echo, no limiter and no start between two samples, the output is a plain sum of sounds.
   window.ConvolverNode = function () { return new GainNode(context, { gain: 0 }) }
@@ -49,14 +66,20 @@ async function perform({ steps, lag, rate, length }) {
   }
 
   let rendering
+  async function renderTick() {
+    const reached = context.suspend((rendered + tickMs / 2) / 1000)
+    if (rendering) resume()
+    else rendering = context.startRendering()
+    await reached
+    rendered += tickMs
+    if (Math.abs(1000 * context.currentTime - rendered) > 0.01) throw new Error("The clocks have parted.")
+  }
+
   async function wait(ms) {
     for (const end = now + ms; now < end;) {
-      const reached = context.suspend((now + tickMs / 2) / 1000)
-      if (rendering) resume()
-      else rendering = context.startRendering()
-      await reached
+      if (!stop) await renderTick()
       now += tickMs
-      if (Math.abs(1000 * context.currentTime - now) > 0.01) throw new Error("The clocks have parted.")
+      if (now >= stop?.to) setStop(undefined)
       await settle()
     }
   }
@@ -89,6 +112,22 @@ async function perform({ steps, lag, rate, length }) {
       continue
     }
 
+    if (step.stopsFor) {
+      if (!stop) setStop({ from: now, to: now + step.stopsFor, rendered })
+      await settle()
+      continue
+    }
+
+    // Chromium freezes a page that's been left, with its output, whose state doesn't change.
+    if (step.leavesFor) {
+      window.dispatchEvent(new PageTransitionEvent("pagehide", { persisted: true }))
+      await settle()
+      if (!stop) stops.push({ from: now, to: now + step.leavesFor, rendered })
+      now += step.leavesFor
+      await settle()
+      continue
+    }
+
     // Two beats that began together couldn't be told apart.
     if (step.picksABeat && now - shown.at(-1)?.at < 12) await wait(12)
 
@@ -115,7 +154,7 @@ async function perform({ steps, lag, rate, length }) {
     return btoa(text)
   }
 
-  return { shown, endedAt: now, channels: [0, 1].map(encoded) }
+  return { shown, stops, endedAt: now, channels: [0, 1].map(encoded) }
 }
 
 const decoded = base64 => new Float32Array(Uint8Array.from(Buffer.from(base64, "base64")).buffer)
@@ -150,12 +189,27 @@ function onset(channels, from = 0) {
 
 // Takes the steps, each of which is a wait in milliseconds or one of controls.mjs. Then it takes
 // each beat that was shown out of the recording, which has to leave silence. Returns the beats,
-// such as "TAR+*!" for a chord, a sparkle and a bell, and the gaps between them.
+// such as "TAR+*!" for a chord, a sparkle and a bell, and the gaps between them. A beat may be silent
+// only if the output stopped before it could set out, and is then left out.
 export async function record(name, steps, { lag = 0 } = {}) {
   // The output has started before the first step, and sounds that were wrongly left have time to come.
   steps = [1000, ...steps, 2000]
   const length = steps.reduce((total, step) => total + (typeof step === "number" ? step + 4 : 12), 0)
-  const { shown, endedAt, channels } = await runInPage(perform, { steps, lag, rate, length })
+  const { shown, stops, endedAt, channels } = await runInPage(perform, { steps, lag, rate, length })
+
+  // When a sample of the recording reached the ear, on the page's clock.
+  function timeOf(sample) {
+    const at = 1000 * sample / rate
+    return stops.reduce((time, stop) => stop.rendered <= at ? time + stop.to - stop.from : time, at + lag)
+  }
+
+  // Only a beat that's picked is drawn ahead of its sound. The latest waits for a stopped output.
+  function dueTime(picture) {
+    if (!picture.isPicked) return picture.at
+    const stop = stops.find(({ from, to }) => from <= picture.at && picture.at < to)
+    const isLatest = stop && picture === shown.findLast(other => other.isPicked && other.at <= stop.to)
+    return (isLatest ? stop.to : picture.at) + lag
+  }
 
   const session = `${name}, with ${lag} ms of lag`
   const rest = channels.map(decoded)
@@ -167,10 +221,10 @@ export async function record(name, steps, { lag = 0 } = {}) {
     const sound = soundOf(picture)
     const start = next - onset(sound)
 
-    // Only a beat that's picked is drawn ahead of its sound.
-    const heardAt = 1000 * start / rate + lag
-    const ahead = heardAt - picture.at - (picture.isPicked ? lag : 0)
-    assert(Math.abs(ahead) <= 5, `${which} was shown at ${picture.at} ms, but the next sound came at ${heardAt}.`)
+    const heardAt = timeOf(start)
+    const isOnTime = Math.abs(heardAt - dueTime(picture)) <= 5
+    if (!isOnTime && stops.some(({ from, to }) => from <= picture.at && picture.at <= to + lag + notice)) continue
+    assert(isOnTime, `${which} was shown at ${picture.at} ms, but the next sound came at ${heardAt}.`)
 
     rest.forEach((samples, side) => sound[side].forEach((sample, at) => samples[start + at] -= sample))
     next = onset(rest, start)
@@ -180,7 +234,7 @@ export async function record(name, steps, { lag = 0 } = {}) {
   }
 
   // If the pots are still playing, the recording ends with beats that are only cued.
-  const unshownAt = 1000 * next / rate + lag
+  const unshownAt = timeOf(next)
   assert(unshownAt > endedAt - 5, `${session}, the chart doesn't show the sound at ${unshownAt} ms.`)
 
   const gaps = times.slice(1).map((time, order) => Math.round(time - times[order]))
