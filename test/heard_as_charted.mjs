@@ -60,7 +60,7 @@ for (const lag of [0, 200]) {
   const { beats } = await record("An output that's slow to start", [
     outputStops(600), beat(4), 200, beat(9), 1000,
     outputStops(3000), beat(12), 4000,
-    outputStops(600), toTheTop, playOrPause, 1200, playOrPause,
+    outputStops(600), toTheTop, playOrPause, lag + 1150, playOrPause,
   ], { lag })
   assert.equal(beats, "MID+* MOM+* WAU")
 }

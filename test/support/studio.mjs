@@ -29,7 +29,7 @@ async function perform({ steps, lag, rate, length }) {
 
   // While the output is stopped, its clock stands still and its timestamp goes stale.
   let rendered = 0, stop
-  const stops = []
+  const stops = [], absences = []
   context.getOutputTimestamp = () => (
     { contextTime: Math.max(rendered - lag, 0) / 1000, performanceTime: stop?.from ?? now }
   )
@@ -122,7 +122,8 @@ async function perform({ steps, lag, rate, length }) {
     if (step.leavesFor) {
       window.dispatchEvent(new PageTransitionEvent("pagehide", { persisted: true }))
       await settle()
-      if (!stop) stops.push({ from: now, to: now + step.leavesFor, rendered })
+      absences.push({ from: now, to: now + step.leavesFor, rendered })
+      if (!stop) stops.push(absences.at(-1))
       now += step.leavesFor
       await settle()
       continue
@@ -154,7 +155,7 @@ async function perform({ steps, lag, rate, length }) {
     return btoa(text)
   }
 
-  return { shown, stops, endedAt: now, channels: [0, 1].map(encoded) }
+  return { shown, stops, absences, endedAt: now, channels: [0, 1].map(encoded) }
 }
 
 const decoded = base64 => new Float32Array(Uint8Array.from(Buffer.from(base64, "base64")).buffer)
@@ -195,7 +196,7 @@ export async function record(name, steps, { lag = 0 } = {}) {
   // The output has started before the first step, and sounds that were wrongly left have time to come.
   steps = [1000, ...steps, 2000]
   const length = steps.reduce((total, step) => total + (typeof step === "number" ? step + 4 : 12), 0)
-  const { shown, stops, endedAt, channels } = await runInPage(perform, { steps, lag, rate, length })
+  const { shown, stops, absences, endedAt, channels } = await runInPage(perform, { steps, lag, rate, length })
 
   // When a sample of the recording reached the ear, on the page's clock.
   function timeOf(sample) {
@@ -222,7 +223,10 @@ export async function record(name, steps, { lag = 0 } = {}) {
     const start = next - onset(sound)
 
     const heardAt = timeOf(start)
-    const isOnTime = Math.abs(heardAt - dueTime(picture)) <= 5
+
+    // A beat that had set out when the page was left can't be shown until the page is back.
+    const wasAway = absences.some(({ from, to }) => picture.at === to && from - 5 <= heardAt && heardAt <= from + lag)
+    const isOnTime = wasAway || Math.abs(heardAt - dueTime(picture)) <= 5
     if (!isOnTime && stops.some(({ from, to }) => from <= picture.at && picture.at <= to + lag + notice)) continue
     assert(isOnTime, `${which} was shown at ${picture.at} ms, but the next sound came at ${heardAt}.`)
 

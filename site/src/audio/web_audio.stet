@@ -1,4 +1,5 @@
-// The real speaker. In a browser that has no Web Audio, the page carries on in silence.
+// The real speaker. In a browser that has no Web Audio, or while the browser has stopped the
+// output, the page carries on in silence.
 import browser
 import ../trio { Seat }
 import ./notes { Sound }
@@ -25,7 +26,7 @@ pub WebAudio is Speaker {
       web_audio.mixer = Mixer(AudioContext())
     }
 
-    if web_audio.mixer is some(mixer) { resume(mixer.context) }
+    if edit web_audio.mixer is some(mixer) { mixer.wake() }
   }
 
   fn lag(self) -> Duration? {
@@ -33,7 +34,10 @@ pub WebAudio is Speaker {
   }
 
   fn play(self, sounds: List<Sound>, at: Duration) -> Duration {
-    if edit web_audio.mixer is some(mixer) { mixer.play(sounds, at) } else { at }
+    if at <= speaker.now() { play_once_started.stop() }
+    if edit web_audio.mixer is some(mixer) and mixer.is_running() { return mixer.play(sounds, at) }
+    if at <= speaker.now() { play_once_started(sounds) }
+    at
   }
 
   fn replace(self, due: Duration, sounds: List<Sound>) -> Bool {
@@ -62,6 +66,34 @@ action resume(context: AudioContext) {
   await context.resume() catch _ {}
 }
 
+// A beat that's picked may be what wakes the output.
+action play_once_started(sounds: List<Sound>) {
+  restart if running
+
+  deadline = speaker.now() + longest_start
+  loop {
+    await sleep(4ms)
+    if speaker.now() > deadline { return }
+    if edit @mixer is some(mixer) and mixer.is_running() {
+      _ = mixer.play(sounds, speaker.now())
+      return
+    }
+  }
+}
+
+// The audio clock stands still while the output is stopped or the page has been left. Any sounds
+// that were waiting on it would come out afterward, long after their beats were shown.
+task follow_output {
+  run while @mixer?.context is some(context)
+
+  context.on_statechange(_ => if context.state != :running { drop_waiting() })
+  window.on_pagehide(_ => drop_waiting())
+}
+
+fn drop_waiting() {
+  if edit @mixer is some(mixer) { mixer.drop_waiting() }
+}
+
 // One beat's sounds, and when they start on the audio clock.
 data Scheduled { sources: List<AudioBufferSourceNode>, when: F64 }
 
@@ -72,7 +104,7 @@ type Mixer {
   master: GainNode,
   buffers: Map<Sound, AudioBuffer> = Map(),
   scheduled: Map<Duration, Scheduled> = Map(),
-  made_at: Duration,
+  woken_at: Duration,
   // The time on the page's clock at which the audio clock's zero would have reached the ear.
   origin: Duration? = none,
 }
@@ -89,15 +121,23 @@ fn Mixer.new(context: AudioContext) -> Mixer {
   limiter.connect(master).connect(context.destination)
   panners = trio.seats.map(seat => StereoPannerNode(context, pan: 0.6 * F64(seat - 1)))
   for panner in panners { panner.connect(input) }
-  Mixer { context, panners, master, made_at: speaker.now() }
+  Mixer { context, panners, master, woken_at: speaker.now() }
 }
 
+fn Mixer.wake(edit self) {
+  is_restarting = @context.state != :running and @context.current_time > 0.0
+  if is_restarting { @woken_at = speaker.now() }
+  resume(@context)
+}
+
+fn Mixer.is_running(self) -> Bool { @context.state == :running and @context.current_time > 0.0 }
+
 fn Mixer.lag(self) -> Duration? {
-  if @measure_origin() is some(origin) {
+  if @is_running() and @measure_origin() is some(origin) {
     return origin + duration_of(@context.current_time) - speaker.now()
   }
 
-  if speaker.now() < @made_at + longest_start { none } else { 0s }
+  if speaker.now() < @woken_at + longest_start { none } else { 0s }
 }
 
 fn Mixer.play(edit self, sounds: [Sound], at: Duration) -> Duration {
@@ -114,7 +154,8 @@ fn Mixer.play(edit self, sounds: [Sound], at: Duration) -> Duration {
 }
 
 fn Mixer.replace(edit self, due: Duration, sounds: [Sound]) -> Bool {
-  when = @scheduled.get(due)?.when else return false
+  // A beat that's still to come and has no sounds stays silent, whatever is in the pots.
+  when = @scheduled.get(due)?.when else return due > speaker.now()
   @prepare(sounds)
   if when < @soonest_sure_time() { return false }
   @cancel(due)
@@ -130,6 +171,16 @@ fn Mixer.cancel(self, due: Duration) {
     source.stop()
     source.disconnect()
   }
+}
+
+fn Mixer.drop_waiting(edit self) {
+  stopped_at = @context.current_time
+  for due, beat in @scheduled {
+    if beat.when >= stopped_at { @cancel(due) }
+  }
+
+  @scheduled.retain((_, beat) => beat.when < stopped_at)
+  @origin = none
 }
 
 // The audio thread renders `base_latency` seconds at a stroke, and may be about to.
