@@ -33,3 +33,13 @@ test "in the chart, the arrows step around the cycle and Space plays" {
   tab.press("space")
   expect heard() == "MOM+* RSD MOM+* WAU ASD"
 }
+
+test "holding P down plays, and doesn't pause again" {
+  tab = open_tab("/")
+  tab.key_down("p")
+  wait(500ms)
+  tab.key_repeat("p")
+  tab.key_up("p")
+  wait(500ms)
+  expect heard() == "MOM+* WAU ASD"
+}
