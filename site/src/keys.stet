@@ -4,7 +4,7 @@ import ./player
 
 pub type Shortcut = play | rewind | mute
 
-pub live commands: List<Command<Shortcut>> = [
+pub const commands: List<Command<Shortcut>> = [
   Command { id: :play, label: "Play or pause", keys: "p" },
   Command { id: :rewind, label: "Back to beat 1", keys: "r" },
   Command { id: :mute, label: "Mute", keys: "m" },
@@ -13,7 +13,7 @@ pub live commands: List<Command<Shortcut>> = [
 var listener = shortcuts.Listener()
 
 pub fn press(event: KeyEvent) {
-  shortcut = @listener.press(event, @commands) else return
+  shortcut = @listener.press(event, commands) else return
   match shortcut {
     :play => player.toggle()
     :rewind => player.rewind()

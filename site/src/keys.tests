@@ -1,4 +1,4 @@
-import test_tabs { css, open_tab, wait }
+import test_tabs { BrowserTab, css, open_tab, wait }
 import ./audio/speaker { Speaker }
 import ./listening { Ear, heard }
 
@@ -42,4 +42,23 @@ test "holding P down plays, and doesn't pause again" {
   tab.key_up("p")
   wait(500ms)
   expect heard() == "MOM+* WAU ASD"
+}
+
+fn transport(tab: BrowserTab) -> (List<Text>, Text?) {
+  (tab.texts(css(".transport")), tab.attribute("Mute", "aria-pressed"))
+}
+
+test "any shortcut, or Space in the chart, does no more for being held down" {
+  keys = commands.map(command => "{command.keys}") + ["space"]
+  key = keys[each(0..keys.size)]
+  tab = open_tab("/")
+  tab.click(css("#beat-4"))
+  before = transport(tab)
+  tab.key_down(key)
+  pressed = transport(tab)
+  expect pressed != before
+  for _ in 0..3 {
+    tab.key_repeat(key)
+    expect transport(tab) == pressed
+  }
 }
