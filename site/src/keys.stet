@@ -14,6 +14,7 @@ var listener = shortcuts.Listener()
 
 pub fn press(event: KeyEvent) {
   shortcut = @listener.press(event, commands) else return
+  if event.repeat { return }
   match shortcut {
     :play => player.toggle()
     :rewind => player.rewind()

@@ -38,7 +38,7 @@ pub view BeatChart(chart: Chart, marks: [Mark], at: Size, on.pick: Size, on.togg
       tabindex="0"
       on.keydown.left.prevent={step(-1)}
       on.keydown.right.prevent={step(1)}
-      on.keydown.space.prevent={on.toggle()}
+      on.keydown.space.prevent={if not event.repeat { on.toggle() }}
     >
       for index, beat in chart.beats key index {
         <li
