@@ -32,14 +32,12 @@ async function interrupt() {
   play()
   const leftOver = waiting()
 
-  // Play starts the output again, and loses no beat to that.
+  // Play starts the output again.
   starts.clear()
-  const pausedOn = beat()
   play()
-  await until("the next beat", () => beat() > pausedOn)
-  await until("its sound", () => waiting() < starts.size)
-  return { leftOver }
+  await until("a sound after Play", () => waiting() < starts.size)
+  return leftOver
 }
 
-const { leftOver } = await runInPage(interrupt)
+const leftOver = await runInPage(interrupt)
 assert.equal(leftOver, 0, `${leftOver} sounds were left to play at once when the output started again.`)

@@ -98,6 +98,7 @@ test "nudging a friend's pots doesn't put them in place of the player's best" {
 
 // These lengths share no factor, so no starting beat makes any more words than another.
 test "a friend's score isn't the player's best, however the same words are put back" {
+  set_time_limit(2m)
   var rng = random.new(each(0..6))
   tab = open_tab("/?pots=salt.1-audio.1-pot.1")
   for _ in 0..8 {

@@ -34,9 +34,10 @@ pub WebAudio is Speaker {
   }
 
   fn play(self, sounds: List<Sound>, at: Duration) -> Duration {
-    if at <= speaker.now() { play_once_started.stop() }
+    is_picked = at <= speaker.now()
+    if is_picked { play_once_started.stop() }
     if edit web_audio.mixer is some(mixer) and mixer.is_running() { return mixer.play(sounds, at) }
-    if at <= speaker.now() { play_once_started(sounds) }
+    if is_picked { play_once_started(sounds) }
     at
   }
 
@@ -125,6 +126,7 @@ fn Mixer.new(context: AudioContext) -> Mixer {
 }
 
 fn Mixer.wake(edit self) {
+  // An output that has never started has had its wait already, so only one that stopped gets more.
   is_restarting = @context.state != :running and @context.current_time > 0.0
   if is_restarting { @woken_at = speaker.now() }
   resume(@context)
