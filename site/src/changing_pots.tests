@@ -4,7 +4,7 @@ import test_tabs { BrowserTab, css, open_tab, wait }
 import ./audio/speaker { Speaker }
 import ./lexicon { capitals }
 import ./link
-import ./listening { Ear, gaps, heard, recording }
+import ./listening { Ear, gaps, heard, pots_in, recording }
 import ./trio { Seat, Trio }
 
 with test_tabs, Speaker = Ear {}
@@ -232,11 +232,8 @@ fn click_if_offered(tab: BrowserTab, label: Str) {
   if tab.count(button) > 0 { tab.click(button) }
 }
 
-// The pots as their controls have them.
 fn asked_for(tab: BrowserTab) -> Trio {
-  starts = tab.texts(css(".start")).map(text => text.replace("starts on beat ", ""))
-  pots = trio.seats.map(seat => "{tab.value(css(".seat-{seat} .pot-word"))}.{starts[seat]}")
-  link.decode(pots.join("-")) else panic("the controls can't be read")
+  link.decode(pots_in(tab)) else panic("the controls can't be read")
 }
 
 fn expect_drawn(tab: BrowserTab, pots: Trio) {

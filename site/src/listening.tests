@@ -1,8 +1,9 @@
 // Helpers for the page tests, which set the pots up and listen to them.
-import test_tabs { BrowserTab }
+import test_tabs { BrowserTab, css, open_tab }
 import ./audio/notes { Sound }
 import ./audio/speaker { Speaker }
 import ./lexicon
+import ./trio
 
 with Speaker = Ear {}
 
@@ -78,6 +79,19 @@ fn transcribe(sound: Sound) -> Text {
 
 pub fn words(tab: BrowserTab) -> Text {
   ["Left pot", "Middle pot", "Right pot"].map(field => tab.value(field)).join(" ")
+}
+
+// The pots as their controls have them, such as "snail.5-ripple.1-otter.1".
+pub fn pots_in(tab: BrowserTab) -> Text {
+  starts = tab.texts(css(".start")).map(text => text.replace("starts on beat ", ""))
+  trio.seats.map(seat => "{tab.value(css(".seat-{seat} .pot-word"))}.{starts[seat]}").join("-")
+}
+
+pub fn open_puzzle(which: Int, browser: Str = "tab") -> BrowserTab {
+  tab = open_tab("/", browser: browser)
+  tab.click("Puzzles")
+  tab.click("Puzzle {which}, not solved")
+  tab
 }
 
 pub fn enter(tab: BrowserTab, field: Str, word: Str) {

@@ -1,15 +1,8 @@
-import test_tabs { BrowserTab, css, open_tab, wait }
+import test_tabs { css, open_tab, wait }
 import ./audio/speaker { Speaker }
-import ./listening { Ear, heard, words }
+import ./listening { Ear, heard, open_puzzle, words }
 
 with test_tabs, Speaker = Ear {}
-
-fn open_puzzle(which: Int) -> BrowserTab {
-  tab = open_tab("/")
-  tab.click("Puzzles")
-  tab.click("Puzzle {which}, not solved")
-  tab
-}
 
 test "one nudge solves the first puzzle, which then plays from the top" {
   tab = open_puzzle(1)

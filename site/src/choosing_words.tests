@@ -1,0 +1,53 @@
+// Choosing a puzzle's words by keyboard. On a chooser, `type` picks a word directly.
+import test_tabs { BrowserTab }
+import ./audio/speaker { Speaker }
+import ./listening { Ear, open_puzzle, pots_in }
+
+with test_tabs, Speaker = Ear {}
+
+// Presses keys, such as "down down tab", on a closed chooser.
+fn press_keys(tab: BrowserTab, chooser: Str, keys: Str) {
+  tab.focus(chooser)
+  for key in keys.words() { tab.press(key) }
+}
+
+test "the right answer solves a puzzle when it's entered by keyboard" {
+  tab = open_puzzle(3)
+  tab.type("Left pot", "SNAIL")
+  tab.click("Left pot earlier")
+  press_keys(tab, "Middle pot", "down down down down tab")
+  expect pots_in(tab) == "snail.5-ripple.1-otter.1"
+  tab.click("Middle pot earlier")
+  press_keys(tab, "Right pot", "up up tab")
+  tab.click("Right pot later")
+  expect pots_in(tab) == "snail.5-ripple.6-eel.2"
+  expect tab.is_visible("Solved!") and tab.is_visible("Puzzle 3, solved")
+}
+
+test "the keys trade with the word that they stop on, and not with one that they pass" {
+  tab = open_puzzle(3)
+  press_keys(tab, "Middle pot", "down down tab")
+  expect pots_in(tab) == "frog.1-otter.1-eel.1"
+}
+
+test "passing both of the other pots' words leaves them alone, after a reload too" {
+  tab = open_puzzle(4)
+  for (chooser, word) in [("Left pot", "COMET"), ("Middle pot", "METEOR")] {
+    tab.type(chooser, word)
+    tab.click("{chooser} earlier")
+  }
+
+  press_keys(tab, "Right pot", "up up up up up tab")
+  expect pots_in(tab) == "comet.5-meteor.6-sun.1"
+  tab.reload()
+  tab.click("Puzzles")
+  tab.click("Puzzle 4, not solved")
+  expect pots_in(tab) == "comet.5-meteor.6-sun.1"
+}
+
+test "passing a shorter word doesn't move a starting beat" {
+  tab = open_puzzle(4)
+  tab.click("Right pot earlier")
+  press_keys(tab, "Right pot", "up up up up up down down down down down tab")
+  expect pots_in(tab) == "moon.1-comet.1-planet.6"
+}
