@@ -1,7 +1,11 @@
 // Choosing a puzzle's words by keyboard. On a chooser, `type` picks a word directly.
-import test_tabs { BrowserTab }
+import random
+import test_tabs { BrowserTab, css }
 import ./audio/speaker { Speaker }
+import ./lexicon { capitals }
 import ./listening { Ear, open_puzzle, pots_in }
+import ./puzzle_book
+import ./views/pot_controls
 
 with test_tabs, Speaker = Ear {}
 
@@ -50,4 +54,37 @@ test "passing a shorter word doesn't move a starting beat" {
   tab.click("Right pot earlier")
   press_keys(tab, "Right pot", "up up up up up down down down down down tab")
   expect pots_in(tab) == "moon.1-comet.1-planet.6"
+}
+
+test "any run of keys leaves the pots just as picking its last word would" {
+  set_time_limit(2m)
+  number = each(2, 3, 4, 5, 11)
+  tray = puzzle_book.numbered(number).tray
+  keys = ["up", "down", "up", "down", "home", "end"] + tray.map(word => word.first_bytes(1))
+  var rng = random.new(number)
+  (stepper, picker) = (open_puzzle(number), open_puzzle(number, browser: "mouse"))
+  for _ in 0..12 {
+    chooser = pot_controls.names[rng.below(3)]
+    move = "{chooser} {["earlier", "later"][rng.below(2)]}"
+    for tab in [stepper, picker] { tab.click(move) }
+
+    // The second run on a chooser begins afresh, from what the first one left.
+    for _ in 0..2 {
+      stepper.focus(chooser)
+      for _ in 0..=rng.below(6) { stepper.press(keys[rng.below(keys.size)]) }
+      stepper.press("tab")
+      picker.type(chooser, capitals(stepper.value(chooser)))
+      expect pots_in(stepper) == pots_in(picker)
+    }
+  }
+}
+
+test "the arrows reach every word of the tray, in every pot" {
+  chooser = pot_controls.names[each(0..3)]
+  tab = open_puzzle(4)
+  tab.press_in(chooser, "home")
+  for word in tab.texts(css(".tray li")) {
+    expect capitals(tab.value(chooser)) == word
+    tab.press("down")
+  }
 }
