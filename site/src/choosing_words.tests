@@ -1,9 +1,9 @@
 // Choosing a puzzle's words by keyboard. On a chooser, `type` picks a word directly.
 import random
-import test_tabs { BrowserTab, css }
+import test_tabs { BrowserTab, css, wait }
 import ./audio/speaker { Speaker }
 import ./lexicon { capitals }
-import ./listening { Ear, open_puzzle, pots_in }
+import ./listening { Ear, gaps, heard, open_puzzle, pots_in }
 import ./puzzle_book
 import ./views/pot_controls
 
@@ -87,4 +87,54 @@ test "the arrows reach every word of the tray, in every pot" {
     expect capitals(tab.value(chooser)) == word
     tab.press("down")
   }
+}
+
+test "a run of keys begins from the word that was just picked" {
+  tab = open_puzzle(3)
+  tab.type("Middle pot", "FROG")
+  press_keys(tab, "Middle pot", "down down tab")
+  expect pots_in(tab) == "eel.1-snail.1-otter.1"
+}
+
+test "a press of the mouse or a finger ends a run, and each pick then makes its own trade" {
+  tab = open_puzzle(3)
+  press_keys(tab, "Middle pot", "down")
+  tab.fire_event("Middle pot", "pointerdown")
+  tab.type("Middle pot", "OTTER")
+  expect pots_in(tab) == "eel.1-otter.1-frog.1"
+  tab.type("Middle pot", "SNAIL")
+  expect pots_in(tab) == "eel.1-snail.1-frog.1"
+}
+
+test "a list that's opened by keyboard finishes a run, and its pick stays" {
+  tab = open_puzzle(3)
+  press_keys(tab, "Middle pot", "down space down enter")
+  expect pots_in(tab) == "frog.1-otter.1-eel.1"
+  press_keys(tab, "Middle pot", "space down enter")
+  expect pots_in(tab) == "frog.1-snail.1-eel.1"
+}
+
+test "a run of keys doesn't undo what another tab does meanwhile" {
+  (tab, other) = (open_puzzle(3), open_puzzle(3))
+  press_keys(tab, "Middle pot", "end")
+  other.click("Left pot later")
+  tab.press("up")
+  expect pots_in(tab) == "frog.2-snail.1-otter.1"
+}
+
+// P, R and M are shortcuts everywhere else.
+test "a run of keys leaves the rhythm steady" with Speaker = Ear { delay: each(0ms, 200ms) } {
+  set_time_limit(2m)
+  tab = open_puzzle(4)
+  tab.click("Play")
+  tab.focus("Middle pot")
+  for key in "down down end up home p r m down up".words() {
+    wait(390ms)
+    tab.press(key)
+  }
+
+  tab.press("tab")
+  wait(800ms)
+  expect gaps() == List.filled(11, 400ms) and not heard().contains("cut off")
+  expect tab.attribute("Mute", "aria-pressed") == "false"
 }

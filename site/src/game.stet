@@ -33,10 +33,10 @@ pub fn open_puzzle(number: Number) {
   player.rewind()
 }
 
-pub fn set_word(seat: Seat, word: Word) {
+pub fn set_word(from: Trio, seat: Seat, word: Word) {
   match @mode {
-    :free => free_play.arrange(@pots.with_word(seat, word))
-    :puzzles => try_answer(puzzle.move_word(@pots, seat, word))
+    :free => free_play.arrange(from.with_word(seat, word))
+    :puzzles => try_answer(puzzle.move_word(from, seat, word))
   }
 }
 

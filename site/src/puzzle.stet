@@ -172,6 +172,20 @@ pub fn move_word(pots: Trio, seat: Seat, word: Word) -> Trio {
   pots.with_word(holder, pots.pots[seat].word).with_word(seat, word)
 }
 
+// The pots that a chooser's next word is moved into, during a run of keys. They're as the run found
+// them, unless something other than that chooser has changed them since.
+pub fn run_origin(found: Trio, pots: Trio, seat: Seat) -> Trio {
+  // Going back to them loses nothing but the word that the chooser is on.
+  claim move_word(result, seat, pots.pots[seat].word) == pots
+
+  if move_word(found, seat, pots.pots[seat].word) == pots { found } else { pots }
+}
+
+// Whatever word a run has come to, it goes on from the pots that it found.
+pub proof fn a_passed_word_leaves_no_trace(found: Trio, seat: Seat, passed: Word) {
+  claim run_origin(found, move_word(found, seat, passed), seat) == found
+}
+
 spec fn has_no_word_twice(pots: Trio) -> Bool {
   every later in 0..3 {
     every earlier in 0..later { pots.pots[earlier].word != pots.pots[later].word }

@@ -1,6 +1,7 @@
 /* The padding lines each control up with its pot in the picture. */
 .controls { display: grid; grid-template-columns: repeat(3, minmax(0, 1fr)); padding: 2px 13.3% 6px }
 .control { display: grid; grid-template-columns: minmax(0, 1fr); align-content: start; gap: 2px; padding-inline: 8px }
+.picker { display: contents }
 .stepper { display: flex; align-items: center; justify-content: space-between; color: var(--mud); font-size: 0.85rem; white-space: nowrap }
 
 .control :global(.pot-word) {

@@ -2,8 +2,9 @@
 import icons { Icon }
 import ../game
 import ../lexicon { capitals }
+import ../puzzle
 import ../puzzle_play
-import ../trio { Seat }
+import ../trio { Seat, Trio }
 import ./word_field { WordField }
 
 pub const names: List<Text> = ["Left pot", "Middle pot", "Right pot"]
@@ -19,7 +20,7 @@ pub view PotControls() {
             pots={game.pots}
             seat={seat}
             label={names[seat]}
-            on.enter={game.set_word(seat, value)}
+            on.enter={game.set_word(game.pots, seat, value)}
           />
         }
         <StartStepper seat={seat}/>
@@ -28,15 +29,29 @@ pub view PotControls() {
   </div>
 }
 
+// A closed select reports each word that the keys pass as a change. So during a run of keys, each
+// word's move replaces the last one's.
 view TrayPicker(seat: Seat) {
-  <select
-    class="pot-word"
-    aria-label={names[seat]}
-    value={game.pots.pots[seat].word}
-    on.change={game.set_word(seat, value)}
-  >
-    for word in puzzle_play.current.sorted_tray() { <option value={word}>{capitals(word)}</option> }
-  </select>
+  var before_keys: Trio? = none
+  live origin = puzzle.run_origin(@before_keys else game.pots, game.pots, seat)
+
+  fn end_run() { @before_keys = none }
+
+  // A pick from the open list is followed by a click, even if it's made with Enter.
+  <div class="picker" role="presentation" on.pointerdown={end_run()} on.click={end_run()}>
+    <select
+      class="pot-word"
+      aria-label={names[seat]}
+      value={game.pots.pots[seat].word}
+      on.keydown={@before_keys = @origin}
+      on.change={game.set_word(@origin, seat, value)}
+      on.blur={end_run()}
+    >
+      for word in puzzle_play.current.sorted_tray() {
+        <option value={word}>{capitals(word)}</option>
+      }
+    </select>
+  </div>
 }
 
 view StartStepper(seat: Seat) {
