@@ -1,7 +1,15 @@
 // Whose words are in free play's pots, and when they set a best.
-import test_tabs { BrowserTab, css, open_tab }
+import json
+import random
+import test_tabs { BrowserTab, css, open_blank_tab, open_tab }
 import ./audio/speaker { Speaker }
-import ./listening { Ear, enter, fill_pots, words }
+import ./chart { Chart }
+import ./lexicon { capitals }
+import ./link
+import ./listening { Ear, enter, fill_pots, pots_in, words }
+import ./pantry
+import ./trio { Trio, Word }
+import ./views/pot_controls
 
 with test_tabs, Speaker = Ear {}
 
@@ -57,4 +65,107 @@ test "putting the best back makes all three words the player's own" {
   expect words(tab) == "salt audio pot" and card(tab) == "20, best 20"
   enter(tab, "Right pot", "tadpole")
   expect card(tab) == "32, best 32"
+}
+
+// A plain model of the rules in README.md. A pot's entry in `friends` is the friend's word there.
+data Scene { pots: Trio, friends: [Word?; 3] = [none; 3] }
+
+data Model { shown: Scene, saved: Scene, best: Trio, earlier: List<Scene> = [] }
+
+fn Model.open(edit self, pots: Trio) {
+  @shown = Scene { pots }
+  for seat, pot in pots.pots {
+    if @saved.pots.pots[seat].word != pot.word or @saved.friends[seat] is not none {
+      @shown.friends[seat] = pot.word
+    }
+  }
+
+  @earlier = []
+}
+
+fn Model.change(edit self, pots: Trio, makes_own: Bool = false) {
+  var next = Scene { pots }
+  for seat, pot in pots.pots {
+    if not makes_own and @shown.friends[seat] == pot.word { next.friends[seat] = pot.word }
+  }
+
+  if next == @shown { return }
+  if @shown != @saved { @earlier.push(@saved) }
+  @earlier.push(@shown)
+  @shown = next
+  @saved = next
+  is_own = next.friends.all(word => word is none)
+  if is_own and Chart(pots).score() > Chart(@best).score() { @best = pots }
+}
+
+fn Model.undo(edit self) {
+  if @shown == @saved {
+    @saved = @earlier.pop() else panic("there's nothing to undo")
+  }
+
+  @shown = @saved
+}
+
+fn Model.card(self) -> Text {
+  scores = "{Chart(@shown.pots).score()}, best {Chart(@best).score()}"
+  ([scores] + @shown.friends.filter_map(word => word).map(word => capitals(word))).join(", ")
+}
+
+// With so few words, a link often has one of the player's, and a word is often retyped.
+const shelves = ["bat salt", "aa audio", "pot tent"].map(pantry.words_in)
+
+fn shown_pots(tab: BrowserTab) -> Trio {
+  link.decode(pots_in(tab)) else panic("the controls can't be read")
+}
+
+test "whatever is done, the best is the highest score from three of the player's own words" {
+  set_time_limit(3m)
+  var rng = random.new(each(0..8))
+
+  // These were saved as bare pots, by a page that knew nothing of friends.
+  (mine, best) = (Trio("bat", "aa", "pot"), Trio("zz", "aa", "pot"))
+  tab = open_blank_tab()
+  tab.store(:local, "pots", json.encode(mine))
+  tab.store(:local, "best", json.encode(best))
+  tab.visit("/")
+  var model = Model { shown: Scene { pots: mine }, saved: Scene { pots: mine }, best }
+  for _ in 0..40 {
+    seat = trio.seats[rng.below(3)]
+    drawn = shelves.map(shelf => shelf[rng.below(shelf.size)])
+    match rng.below(20) {
+      0..=3 => {
+        pots = Trio(drawn[0], drawn[1], drawn[2])
+        tab.visit("/?pots={link.encode(pots)}")
+        model.open(pots)
+      }
+      4..=10 => {
+        enter(tab, pot_controls.names[seat], drawn[seat])
+        model.change(model.shown.pots.with_word(seat, drawn[seat]))
+      }
+      11 | 12 => {
+        tab.click("{pot_controls.names[seat]} later")
+        model.change(shown_pots(tab))
+      }
+      13 | 14 => {
+        tab.reload()
+        model.earlier = []
+      }
+      15..=17 => if tab.is_enabled("Undo") {
+        tab.click("Undo")
+        model.undo()
+      }
+      18 => {
+        tab.click(css(".tallies button"))
+        model.change(model.best, makes_own: true)
+      }
+      else => {
+        tab.click("Surprise me")
+        model.change(shown_pots(tab), makes_own: true)
+      }
+    }
+
+    expect tab.stored(:local, "best") == json.encode(model.best)
+    expect shown_pots(tab) == model.shown.pots and card(tab) == model.card()
+    expect tab.is_enabled("Undo") == (model.shown != model.saved or not model.earlier.is_empty())
+  }
 }
