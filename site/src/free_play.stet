@@ -5,6 +5,7 @@ import storage
 import extra/undo
 import widgets/toasts
 import ./chart { Chart }
+import ./lineup { Lineup }
 import ./link
 import ./pantry
 import ./trio { Pot, Trio }
@@ -14,41 +15,53 @@ const opening = Trio {
   pots: [Pot { word: "warm", start: 1 }, Pot { word: "oasis" }, Pot { word: "mud" }],
 }
 
-var history = undo.History<Trio>.new()
-live saved_pots = storage.slot("pots", opening, on.outside_change: @history.clear())
+var history = undo.History<Lineup>.new()
+live saved_pots = storage.slot("pots", Lineup.own(opening), on.outside_change: @history.clear())
 live saved_best = storage.slot("best", opening)
 
 // A friend's pots are kept only in the address, so the player's own are safe until one is changed.
 live shared = link.decode(router.query("pots") else "")
-live is_visiting = @pots != @saved_pots.value
 
-pub live pots = @shared else @saved_pots.value
-pub live best = @saved_best.value
-pub live best_score = Chart(@best).score()
+live shown = if @shared is some(shared) {
+  @saved_pots.value.visiting(shared)
+} else {
+  @saved_pots.value
+}
+
+live is_visiting = @shown != @saved_pots.value
+
+pub live pots = @shown.trio()
+pub live friends_words = @shown.friends_words()
+pub live best_score = Chart(@saved_best.value).score()
 pub live can_undo = @is_visiting or @history.can_undo()
 
-pub fn arrange(next: Trio) {
-  if next == @pots { return }
+pub fn arrange(next: Trio) { put_in(@shown.changed_to(next)) }
 
-  // A score that the pots had already may be a friend's, which doesn't count as the player's best.
-  score = Chart(next).score()
-  if score > @best_score and score != Chart(@pots).score() { @saved_best.set(next) }
+pub fn restore_best() { put_in(Lineup.own(@saved_best.value)) }
+
+pub fn surprise() {
+  var rng = random.new(Random.below(1 << 40))
+  put_in(Lineup.own(pantry.lively_trio(edit rng)))
+}
+
+fn put_in(next: Lineup) {
+  if next == @shown { return }
+
+  // It's compared again as it's saved, since another tab may have just set a higher one.
+  if next.is_new_best(@saved_best.value) {
+    @saved_best.change(best => if next.is_new_best(best) { best = next.trio() })
+  }
 
   if @is_visiting { @history.record(@saved_pots.value) }
-  @history.record(@pots)
+  @history.record(@shown)
   @saved_pots.set(next)
   leave_link()
 }
 
 pub fn step_back() {
   if @is_visiting { return leave_link() }
-  var earlier = copy @pots
+  var earlier = copy @shown
   if @history.undo(edit earlier) { @saved_pots.set(earlier) }
-}
-
-pub fn surprise() {
-  var rng = random.new(Random.below(1 << 40))
-  arrange(pantry.lively_trio(edit rng))
 }
 
 fn leave_link() {

@@ -39,11 +39,11 @@ test "a friend's words set no best until the last is gone, and Undo brings one b
   enter(tab, "Middle pot", "raccoon")
   expect card(tab) == "31, best 20, DRUMBEAT"
   enter(tab, "Right pot", "planet")
-  expect card(tab) == "24, best 24" and not tab.has_text("Score", "friend")
+  expect card(tab) == "24, best 24" and not tab.has_text(css("[aria-label=Score]"), "friend")
 
   tab.click("Undo")
   expect words(tab) == "steam raccoon drumbeat" and card(tab) == "31, best 24, DRUMBEAT"
-  expect tab.has_text("Score", "A friend's word: DRUMBEAT")
+  expect tab.has_text(css("[aria-label=Score]"), "A friend's word: DRUMBEAT")
   tab.click("Middle pot later")
   expect card(tab) == "31, best 24, DRUMBEAT"
   enter(tab, "Right pot", "drumbeat")
@@ -168,4 +168,59 @@ test "whatever is done, the best is the highest score from three of the player's
     expect shown_pots(tab) == model.shown.pots and card(tab) == model.card()
     expect tab.is_enabled("Undo") == (model.shown != model.saved or not model.earlier.is_empty())
   }
+}
+
+test "putting the best back makes a friend's words the player's own, even if they're the same" {
+  tab = open_tab("/")
+  fill_pots(tab, "salt", "audio", "pot")
+  enter(tab, "Middle pot", "xx")
+  tab.visit("/?pots=salt.1-audio.1-pot.1")
+  expect card(tab) == "20, best 20, AUDIO"
+  tab.click("Your best: 20")
+  expect card(tab) == "20, best 20"
+  tab.click("Undo")
+  expect card(tab) == "20, best 20, AUDIO"
+}
+
+test "pots that an older page saved are the player's own, and Undo to them sets no best" {
+  tab = open_blank_tab()
+  tab.store(
+    :local,
+    "pots",
+    `{"pots":[{"word":"salt","start":0},{"word":"audio","start":0},{"word":"pot","start":0}]}`,
+  )
+  tab.visit("/")
+  expect words(tab) == "salt audio pot" and card(tab) == "20, best 12"
+  enter(tab, "Middle pot", "xx")
+  tab.click("Undo")
+  expect card(tab) == "20, best 12"
+  tab.click("Left pot later")
+  expect card(tab) == "20, best 20"
+}
+
+test "another tab knows a friend's words too, and neither lowers the other's best" {
+  (first, second) = (open_link("salt.1-audio.1-trumpet.1"), open_tab("/"))
+  first.click("Left pot later")
+  second.click("Left pot earlier")
+  expect card(second) == "28, best 20, TRUMPET"
+  enter(second, "Right pot", "tadpole")
+  enter(first, "Right pot", "thunder")
+  expect card(first) == "28, best 32" and card(second) == "28, best 32"
+}
+
+test "a friend's words stay theirs when nothing can be saved" {
+  tab = open_link("salt.1-audio.1-trumpet.1")
+  tab.set_storage_full(true)
+  tab.click("Left pot later")
+  expect card(tab) == "28, best 20, TRUMPET"
+  enter(tab, "Right pot", "tadpole")
+  enter(tab, "Right pot", "thunder")
+  expect card(tab) == "28, best 32"
+}
+
+test "the note about a friend's words moves no button as it goes" {
+  tab = open_link("salt.1-audio.1-trumpet.1")
+  before = tab.bounding_box("Undo")
+  enter(tab, "Right pot", "thunder")
+  expect card(tab) == "28, best 28" and tab.bounding_box("Undo") == before
 }

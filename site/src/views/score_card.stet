@@ -4,8 +4,10 @@ import icons { Icon }
 import widgets/toasts
 import ../free_play
 import ../game
+import ../lexicon { capitals }
 import ../link
 import ../player
+import ../trio { Word }
 
 table Rank | title: Str         | from: Int {
   damp     | "Damp patch"       | 0
@@ -42,7 +44,7 @@ pub view ScoreCard() {
       <button
         class="link"
         data-tip="Put those words back in the pots"
-        on.click={free_play.arrange(free_play.best)}
+        on.click={free_play.restore_best()}
       >
         "Your best: {free_play.best_score}"
       </button>
@@ -56,7 +58,20 @@ pub view ScoreCard() {
       </button>
       <button class="small" on.click={share()}><Icon name={icons.link}/>"Share"</button>
     </div>
+    // This comes last, so that no button moves from under a click that enters a word.
+    if not free_play.friends_words.is_empty() { <FriendsNote words={free_play.friends_words}/> }
   </section>
+}
+
+view FriendsNote(words: [Word]) {
+  <p class="friends">
+    "These pots don't count toward your best. "
+    if words.size == 1 { "A friend's word: " } else { "A friend's words: " }
+    for order, word in words key order {
+      if order > 0 { ", " }
+      <b>{capitals(word)}</b>
+    }
+  </p>
 }
 
 action share() {
