@@ -20,3 +20,12 @@ test "the word list lights the words that have sounded, and not those that are o
   tab.click("Close")
   expect tab.count(css("dialog")) == 0
 }
+
+test "words light up while the sound is off" {
+  tab = open_tab("/")
+  tab.click("Mute")
+  tab.click("Play")
+  wait(1.5s)
+  tab.click("Word list")
+  expect tab.texts(css("dialog mark")) == ["MOM", "RIM"]
+}
