@@ -83,7 +83,7 @@ test "the arrows reach every word of the tray, in every pot" {
   chooser = pot_controls.names[each(0..3)]
   tab = open_puzzle(4)
   tab.press_in(chooser, "home")
-  for word in tab.texts(css(".tray li")) {
+  for word in tab.texts(css(".tray b")) {
     expect capitals(tab.value(chooser)) == word
     tab.press("down")
   }

@@ -19,11 +19,21 @@ test "one nudge solves the first puzzle, which then plays from the top" {
 
 test "choosing a word that's in another pot trades the two" {
   tab = open_puzzle(3)
-  expect tab.texts(css(".tray li")) == ["EEL", "FROG", "OTTER", "SNAIL", "RIPPLE"]
+  expect tab.texts(css(".tray b")) == ["EEL", "FROG", "OTTER", "SNAIL", "RIPPLE"]
   tab.type("Right pot", "EEL")
   expect words(tab) == "frog otter eel"
   tab.type("Left pot", "SNAIL")
   expect words(tab) == "snail otter eel"
+}
+
+test "the tray says which pot has each word, in that pot's color" {
+  tab = open_puzzle(3)
+  tab.type("Left pot", "SNAIL")
+  tab.type("Right pot", "EEL")
+  expect tab.texts(css(".tray li"))
+    == ["EEL right pot", "FROG", "OTTER middle pot", "SNAIL left pot", "RIPPLE"]
+  expect [0, 1, 2].flat_map(seat => tab.texts(css(".tray .seat-{seat} b")))
+    == ["SNAIL", "OTTER", "EEL"]
 }
 
 test "hints set a pot at a time, and starting over doesn't hide that they were used" {
@@ -74,9 +84,9 @@ test "two tabs can work on different puzzles without losing each other's medals"
 test "there are more puzzles after the written ones" {
   tab = open_puzzle(1)
   tab.click("More")
-  first_tray = tab.texts(css(".tray li"))
+  first_tray = tab.texts(css(".tray b"))
   tab.click("More")
-  expect first_tray.size == 8 and tab.texts(css(".tray li")) != first_tray
+  expect first_tray.size == 8 and tab.texts(css(".tray b")) != first_tray
 }
 
 test "the chart flags the marked beats, and a bell rings on just those that are hit" {

@@ -10,9 +10,6 @@ nav { display: grid; grid-template-columns: repeat(7, 1fr); gap: 6px }
 .medal-unaided { background: var(--gold); color: var(--ink) }
 .endless { grid-column: span 2 }
 
-.tray { display: flex; flex-wrap: wrap; gap: 5px; margin: 0; padding: 0; list-style: none }
-.tray li { margin: 0; padding: 4px 9px; border-radius: 7px; background: var(--border); font: 700 0.8rem var(--font-letters); letter-spacing: 0.05em }
-
 footer { display: flex; align-items: center; gap: 6px }
 .progress { flex: 1; font-size: 1rem; font-weight: 700 }
 .solved .progress { color: var(--gold) }

@@ -8,6 +8,7 @@ import ../puzzle { Mark }
 import ../puzzle_book { written_count }
 import ../puzzle_play
 import ./pot_controls
+import ./tray { Tray }
 
 pub view PuzzleCard() {
   live current = puzzle_play.current
@@ -26,9 +27,7 @@ pub view PuzzleCard() {
         " Each “?” can be any letter that makes a word."
       }
     </p>
-    <ul class="tray" aria-label="Tray">
-      for word in @current.sorted_tray() { <li>{capitals(word)}</li> }
-    </ul>
+    <Tray words={@current.sorted_tray()} pots={game.pots}/>
     <ul class="marks" aria-label="Marked beats">
       for mark in @current.marks key mark.beat { <li><MarkButton mark={mark}/></li> }
     </ul>
