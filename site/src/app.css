@@ -14,6 +14,14 @@ main :global([role="tabpanel"]) { margin: 0; padding: 0 }
 .board { display: grid; grid-template: auto 1fr / minmax(0, 1fr) 21.5rem; gap: 12px; align-items: start }
 .cards { display: grid; grid-template-columns: minmax(0, 1fr); grid-row: span 2; gap: 12px }
 
+/* The chart takes what's left of the window, or enough for a row with marks and its warnings. Keep
+   this query the same as the one in views/in_sight.stet. */
+@media (min-width: 1021px) and (min-height: 620px) {
+  .page { padding-bottom: 0 }
+  .board { height: calc(100dvh - 5rem); grid-template-rows: max-content minmax(14.5rem, 1fr) }
+  .cards { padding-bottom: 12px }
+}
+
 @media (max-width: 1020px) {
   .page { padding-inline: 10px }
   .board { grid-template: none / minmax(0, 1fr) }

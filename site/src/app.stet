@@ -11,6 +11,7 @@ import ./player
 import ./views/basin { Basin }
 import ./views/beat_chart { BeatChart }
 import ./views/help { Help }
+import ./views/in_sight { KeepInSight }
 import ./views/pot_controls { PotControls }
 import ./views/puzzle_card { PuzzleCard }
 import ./views/score_card { ScoreCard }
@@ -89,7 +90,7 @@ view GameTabs() {
 
 view Board() {
   <div class="board">
-    <section class="stage" aria-label="The pots">
+    <section id="stage" class="stage" aria-label="The pots">
       <Basin
         chart={player.cycle}
         at={player.position}
@@ -109,6 +110,7 @@ view Board() {
       </div>
     </div>
     <PlayableChart/>
+    <KeepInSight/>
   </div>
 }
 

@@ -1,15 +1,21 @@
+section { display: flex; flex-direction: column; max-height: 100% }
+
 header { display: flex; flex-wrap: wrap; align-items: baseline; gap: 2px 12px; margin-bottom: 6px }
 header p { margin: 0; font-size: 0.85rem; color: var(--muted-foreground) }
 header .legend { display: flex; gap: 6px; margin-left: auto }
 .legend b { padding: 0 6px }
 .warning { margin: 0 0 6px; font-size: 0.85rem }
 
+/* The padding is room for the lit beat's outline. */
 ol {
   display: grid;
   grid-template-columns: repeat(auto-fit, minmax(28px, 1fr));
   row-gap: 6px;
-  margin: 0;
-  padding: 0;
+  margin: -2px;
+  padding: 2px;
+  overflow: hidden auto;
+  scroll-padding: 2px;
+  scrollbar-width: thin;
   list-style: none;
   text-align: center;
   user-select: none;

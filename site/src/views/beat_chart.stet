@@ -31,6 +31,7 @@ pub view BeatChart(chart: Chart, marks: [Mark], at: Size, on.pick: Size, on.togg
       </p>
     }
     <ol
+      id="beats"
       role="listbox"
       aria-label="Beats"
       aria-orientation="horizontal"

@@ -1,0 +1,95 @@
+import test_tabs { BrowserTab, css, open_tab, wait }
+import ../audio/speaker { Speaker }
+import ../listening { Ear }
+
+with test_tabs, Speaker = Ear {}
+
+fn open_longest(width: Int, height: Int) -> BrowserTab {
+  tab = open_tab("/?pots=broth.1-sequoia.1-drumbeat.1")
+  tab.resize(width, height)
+  tab
+}
+
+// Whether the whole lit column shows, in the chart's box and in a window of this height.
+fn is_lit_in_sight(tab: BrowserTab, height: F64 = 800.0) -> Bool {
+  lit = tab.bounding_box(css(".beat[aria-selected=true]"))
+  box = tab.bounding_box(css("#beats"))
+  lit.y >= max(box.y, 0.0) and lit.y + lit.height <= min(box.y + box.height, height)
+}
+
+fn top_of(tab: BrowserTab, selector: Str) -> F64 { tab.bounding_box(css(selector)).y }
+
+test "the lit beat stays in sight all through the longest cycle, and the pots don't move" {
+  set_time_limit(5m)
+  tab = open_longest(1280, 800)
+  pots_top = top_of(tab, ".basin")
+  tab.type("Tempo", "300")
+  tab.click("Play")
+  wait(100ms)
+  for (beats, number) in [(30, 31), (30, 61), (39, 100), (90, 190), (90, 280), (1, 1)] {
+    wait(beats * 200ms)
+    expect tab.texts(css(".counter")) == ["Beat {number} of 280"]
+    expect is_lit_in_sight(tab) and top_of(tab, ".basin") == pots_top and pots_top >= 0.0
+  }
+}
+
+test "the chart stays where the player has just scrolled it, and then follows again" {
+  set_time_limit(2m)
+  tab = open_longest(1280, 800)
+  tab.click("Play")
+  wait(1s)
+  for _ in 0..2 {
+    tab.scroll_by(css("#beats"), 0.0, 250.0)
+    wait(3s)
+    expect not is_lit_in_sight(tab)
+  }
+
+  wait(2s)
+  expect is_lit_in_sight(tab)
+}
+
+test "a page that's scrolled by keyboard comes back to the pots, but only during play" {
+  set_time_limit(2m)
+  tab = open_longest(1280, 720)
+  tab.click("Play")
+  wait(1s)
+  tab.press("end")
+  expect test_tabs.becomes_true(1s, () => top_of(tab, ".basin") < 0.0)
+  wait(3s)
+  expect top_of(tab, ".basin") < 0.0
+  wait(2s)
+  expect top_of(tab, ".basin") >= 0.0 and is_lit_in_sight(tab, height: 720.0)
+
+  tab.click("Pause")
+  tab.scroll_by(css(".basin"), 0.0, 500.0)
+  wait(10s)
+  expect top_of(tab, ".basin") < 0.0
+}
+
+test "a small laptop gives up some sky, and keeps the pots' letters and the lit beat" {
+  set_time_limit(2m)
+  tab = open_longest(1366, 650)
+  tab.type("Tempo", "300")
+  tab.click("Play")
+  for _ in 0..5 {
+    wait(3s)
+    expect is_lit_in_sight(tab, height: 650.0)
+    expect tab.bounding_boxes(css(".letter")).all(letter => letter.y >= 0.0)
+  }
+}
+
+test "a beat that's picked while paused is brought into sight" {
+  tab = open_longest(1280, 800)
+  tab.press_in("Beats", "left")
+  expect tab.texts(css(".counter")) == ["Beat 280 of 280"] and is_lit_in_sight(tab)
+  tab.click("Back to beat 1")
+  expect is_lit_in_sight(tab)
+}
+
+test "play doesn't scroll a phone" {
+  tab = open_longest(390, 800)
+  pots_top = top_of(tab, ".basin")
+  tab.click("Play")
+  wait(6s)
+  expect top_of(tab, ".basin") == pots_top
+}
