@@ -139,10 +139,12 @@ pub fn Puzzle.is_solved(self, chart: Chart) -> Bool {
 // Nobody is ever set a puzzle that can't be done.
 pub proof fn has_an_answer(puzzle: Puzzle) { claim puzzle.is_solved(puzzle.known) }
 
-// Sets the leftmost pot that differs from the known answer.
-pub fn Puzzle.hint(self, pots: Trio) -> (Seat, Trio)? {
-  seat = try trio.seats.first_where(seat => pots.pots[seat] != @known.trio.pots[seat])
-  wanted = @known.trio.pots[seat]
+pub fn Puzzle.hint(self, pots: Trio) -> (Seat, Trio)? { step_toward(@known.trio, pots) }
+
+// Sets the leftmost pot that differs from an answer.
+pub fn step_toward(answer: Trio, pots: Trio) -> (Seat, Trio)? {
+  seat = try trio.seats.first_where(seat => pots.pots[seat] != answer.pots[seat])
+  wanted = answer.pots[seat]
   (seat, move_word(pots, seat, wanted.word).with_pot(seat, wanted))
 }
 
