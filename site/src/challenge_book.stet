@@ -1,0 +1,20 @@
+// The challenges, by number. Each line of the list is a limit and a tray. Saves and links go by the
+// number, so a line has to stay as it is.
+import ./challenge { Challenge }
+import ./pantry
+
+pub const last_number = 200
+
+pub type Number = Int where 1 <= it <= last_number
+
+const source: Str = embed "words/challenges.txt"
+
+// This searches for the par, so it's only for the challenge that's being opened.
+pub fn numbered(number: Number) -> Challenge {
+  read_line(source.lines()[number - 1]) else panic("a challenge is miswritten")
+}
+
+fn read_line(line: Str) -> Challenge? {
+  (limit, tray) = line.cut(' ')
+  Challenge(pantry.words_in(try tray), try Size.of(try limit.to_int()))
+}
