@@ -1,0 +1,113 @@
+// How far the player has got with one challenge: the pots, the best and the medals.
+import json { Json }
+import ./challenge { Challenge, score }
+import ./trio { Trio }
+
+// Whoever has a medal has those before it too.
+pub table Medal | label: Str | quarters_of_par: u8 {
+  no_medal      | "No medal" | 0
+  bronze        | "Bronze"   | 2
+  silver        | "Silver"   | 3
+  gold          | "Gold"     | 4
+}
+
+pub const medals: List<Medal> = [:bronze, :silver, :gold]
+
+// The lowest score that earns it.
+pub fn Medal.needs(self, par: Size) -> Int {
+  claim every points: Size {
+    (points >= result) == (Int(medal_for(points, par)) >= Int(self))
+  }
+
+  (par * @quarters_of_par).ceil_div(4)
+}
+
+// Bronze takes at least half of par, silver three quarters, and gold par itself.
+spec fn medal_for(points: Size, par: Size) -> Medal {
+  if points >= par { return :gold }
+  if 4 * points >= 3 * par { return :silver }
+  if 2 * points >= par { :bronze } else { :no_medal }
+}
+
+// `medal` is the highest that's been earned, and `unaided` the highest from before any hint.
+pub data Attempt {
+  pots: Trio,
+  best: Trio,
+  medal: Medal = :no_medal,
+  unaided: Medal = :no_medal,
+  was_hinted: Bool = false,
+}
+
+pub Attempt is Json
+
+pub fn Attempt.has(self, medal: Medal) -> Bool { Int(medal) <= Int(@medal) }
+
+pub fn Attempt.is_hinted(self, medal: Medal) -> Bool { @has(medal) and Int(medal) > Int(@unaided) }
+
+// A save may have been written by hand, so its pots are set aside if they don't suit the challenge.
+pub fn resume(challenge: Challenge, saved: Attempt?) -> Attempt {
+  claim challenge.allows(result.pots) and challenge.counts(result.best)
+  claim if saved is none {
+    result == Attempt { pots: challenge.opening(), best: challenge.opening() }
+  }
+
+  claim if saved is some(was) {
+    (result.best == was.best) == challenge.counts(was.best)
+      and (result.pots == was.pots) == challenge.allows(was.pots)
+      and result == Attempt { ..was, pots: result.pots, best: result.best }
+  }
+
+  opening = challenge.opening()
+  var resumed = saved else return Attempt { pots: opening, best: opening }
+  if not challenge.allows(resumed.pots) { resumed.pots = opening }
+  if not challenge.counts(resumed.best) { resumed.best = opening }
+  resumed
+}
+
+pub fn Attempt.after(self, challenge: Challenge, pots: Trio, is_hint: Bool) -> Attempt {
+  claim result.pots == pots and result.was_hinted == (@was_hinted or is_hint)
+  claim result.best
+    == if challenge.counts(pots) and score(pots) > score(@best) { pots } else { @best }
+
+  // Pots that count earn each medal that their score reaches, and no medal is lost.
+  claim every medal: Medal {
+    result.has(medal)
+      == (@has(medal)
+        or (challenge.counts(pots) and Int(medal) <= Int(medal_for(score(pots), challenge.par))))
+  }
+
+  // A medal is marked as it's first earned, and keeps that mark for good.
+  claim if Int(@unaided) <= Int(@medal) and (@was_hinted or @unaided == @medal) {
+    Int(result.unaided) <= Int(result.medal)
+      and (result.was_hinted or result.unaided == result.medal)
+      and every medal: Medal {
+        result.is_hinted(medal)
+          == if @has(medal) { @is_hinted(medal) } else { result.has(medal) and result.was_hinted }
+      }
+  }
+
+  var next = Attempt { ..self, pots, was_hinted: @was_hinted or is_hint }
+  if not challenge.counts(pots) { return next }
+  points = score(pots)
+  if points > score(@best) { next.best = pots }
+  for medal in medals {
+    if not next.has(medal) and points >= medal.needs(challenge.par) { next.medal = medal }
+  }
+
+  if not next.was_hinted { next.unaided = next.medal }
+  next
+}
+
+// Whatever was saved and whatever is put in the pots, the best that's read back is no lower,
+// counts, and doesn't beat par.
+pub proof fn the_best_never_falls(
+  challenge: Challenge,
+  saved: Attempt?,
+  pots: Trio,
+  is_hint: Bool,
+) {
+  spec earlier = resume(challenge, saved)
+  spec later = resume(challenge, earlier.after(challenge, pots, is_hint))
+  claim score(earlier.best) <= score(later.best) <= challenge.par
+  claim challenge.counts(later.best)
+}
