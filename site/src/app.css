@@ -28,3 +28,9 @@ main :global([role="tabpanel"]) { margin: 0; padding: 0 }
   .cards { display: contents }
   .vocabulary { order: 1 }
 }
+
+@media (max-width: 440px) {
+  header { column-gap: 0 }
+  header :global([role="tablist"]) { gap: 12px; padding-right: 0 }
+  header :global([role="tab"]) { font-size: 0.95rem }
+}

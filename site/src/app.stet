@@ -10,6 +10,7 @@ import ./keys
 import ./player
 import ./views/basin { Basin }
 import ./views/beat_chart { BeatChart }
+import ./views/challenge_card { ChallengeCard }
 import ./views/help { Help }
 import ./views/in_sight { KeepInSight }
 import ./views/pot_controls { PotControls }
@@ -28,7 +29,7 @@ claim before Speaker.replace(_, sounds) { notes.sounds_at returned sounds and so
 claim never uses notes.sounds_at except [player.sounds_at]
 
 // A beat that has begun is only cut off by Pause, by picking a beat, or by going back to beat 1, as
-// another game or puzzle does.
+// another game, puzzle or challenge does.
 claim never uses Speaker.cancel except [player.toggle, player.rewind, player.go_to]
 
 // Only these controls can do any of those. None of them edits a pot, so nothing that does can cut
@@ -42,6 +43,7 @@ claim never uses Speaker.cancel except [
   puzzle_card.MarkButton,
   puzzle_card.Chooser,
   puzzle_card.NextButton,
+  challenge_card.Chooser,
 ]
 
 // Nor can it take a beat away by another road, or add one.
@@ -56,6 +58,9 @@ claim never uses Storage.set except [
   ScoreCard,
   puzzle_card.HintButton,
   puzzle_card.StartOverButton,
+  challenge_card.BestButton,
+  challenge_card.HintButton,
+  challenge_card.StartOverButton,
   collection.hear,
 ]
 
@@ -104,6 +109,7 @@ view Board() {
       match game.mode {
         :free => <ScoreCard/>
         :puzzles => <PuzzleCard/>
+        :challenges => <ChallengeCard/>
       }
       <div class="vocabulary">
         <PlayableVocabulary/>

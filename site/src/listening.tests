@@ -94,6 +94,13 @@ pub fn open_puzzle(which: Int, browser: Str = "tab") -> BrowserTab {
   tab
 }
 
+pub fn open_challenge(which: Int, browser: Str = "tab") -> BrowserTab {
+  tab = open_tab("/", browser: browser)
+  tab.click("Challenges")
+  enter(tab, "Challenge number", "{which}")
+  tab
+}
+
 pub fn enter(tab: BrowserTab, field: Str, word: Str) {
   tab.type(field, word)
   tab.press("enter")

@@ -1,4 +1,4 @@
-// The spray that goes up behind the pots while a puzzle is solved.
+// The spray that goes up behind the pots while a puzzle is solved, or a challenge is at par.
 pub view Geyser() {
   <g class="geyser">
     <path class="jet" d="M-5 0Q-3 -80 -16 -140Q0 -175 16 -140Q3 -80 5 0z"/>

@@ -1,19 +1,27 @@
 // Under each pot are its word and its starting beat.
 import icons { Icon }
+import widgets/toasts
 import ../game
 import ../lexicon { capitals }
 import ../puzzle
-import ../puzzle_play
 import ../trio { Seat, Trio }
 import ./word_field { WordField }
 
 pub const names: List<Text> = ["Left pot", "Middle pot", "Right pot"]
 
+// Says which pot a hint sets, and sets it.
+pub fn give_hint(hint: (Seat, Trio)?) {
+  (seat, hinted) = hint else return
+  pot = hinted.pots[seat]
+  toasts.show("{names[seat]}: {capitals(pot.word)}, starting on beat {pot.start + 1}.")
+  game.try_answer(hinted, is_hint: true)
+}
+
 pub view PotControls() {
   <div class="controls">
     for seat in trio.seats {
       <div class="control seat-{seat}">
-        if game.mode == :puzzles {
+        if game.mode != :free {
           <TrayPicker seat={seat}/>
         } else {
           <WordField
@@ -47,7 +55,7 @@ view TrayPicker(seat: Seat) {
       on.change={game.set_word(@origin, seat, value)}
       on.blur={end_run()}
     >
-      for word in puzzle_play.current.sorted_tray() {
+      for word in game.tray {
         <option value={word}>{capitals(word)}</option>
       }
     </select>

@@ -1,6 +1,5 @@
 // The open puzzle: what it asks for, how near the pots are, and the way to the others.
 import icons { Icon }
-import widgets/toasts
 import ../game
 import ../lexicon { capitals }
 import ../player
@@ -27,7 +26,7 @@ pub view PuzzleCard() {
         " Each “?” can be any letter that makes a word."
       }
     </p>
-    <Tray words={@current.sorted_tray()} pots={game.pots}/>
+    <Tray words={game.tray} pots={game.pots}/>
     <ul class="marks" aria-label="Marked beats">
       for mark in @current.marks key mark.beat { <li><MarkButton mark={mark}/></li> }
     </ul>
@@ -94,7 +93,7 @@ view NextButton() {
 }
 
 view HintButton() {
-  <button class="small" on.click={give_hint()}><Icon name={icons.lightbulb}/>"Hint"</button>
+  <button class="small" on.click={pot_controls.give_hint(puzzle_play.current.hint(game.pots))}><Icon name={icons.lightbulb}/>"Hint"</button>
 }
 
 view StartOverButton() {
@@ -109,10 +108,3 @@ view StartOverButton() {
 }
 
 fn open_unsolved(from: Int) { game.open_puzzle(puzzle_play.first_unsolved(from)) }
-
-fn give_hint() {
-  (seat, hinted) = puzzle_play.current.hint(game.pots) else return
-  pot = hinted.pots[seat]
-  toasts.show("{pot_controls.names[seat]}: {capitals(pot.word)}, starting on beat {pot.start + 1}.")
-  game.try_answer(hinted, is_hint: true)
-}

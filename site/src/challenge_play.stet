@@ -1,0 +1,35 @@
+// The challenge that's open, and how far the player has got with each.
+import json { Json }
+import storage
+import ./attempt { Attempt }
+import ./challenge_book { Number }
+import ./trio { Trio }
+
+data Progress { attempts: Map<Int, Attempt> = Map() }
+Progress is Json
+
+live progress = storage.slot("challenges", Progress {})
+
+pub var number: Number = 1
+pub live current = challenge_book.numbered(@number)
+pub live standing = attempt.resume(@current, @progress.value.attempts.get(@number))
+
+pub fn open(which: Number) { @number = which }
+
+pub fn lowest_without_gold() -> Number {
+  for which in 1..=challenge_book.last_number {
+    if @progress.value.attempts.get(which)?.medal != some(:gold) { return which }
+  }
+
+  1
+}
+
+// This goes by the newest save, since another tab may have just set a higher best.
+pub fn arrange(next: Trio, is_hint: Bool) {
+  if next == @standing.pots { return }
+  (which, challenge) = (@number, @current)
+  @progress.change(it => {
+    saved = attempt.resume(challenge, it.attempts.get(which))
+    it.attempts[which] = saved.after(challenge, next, is_hint)
+  })
+}

@@ -1,0 +1,180 @@
+import test_tabs { BrowserTab, css, open_tab, wait }
+import ./audio/speaker { Speaker }
+import ./lexicon { capitals }
+import ./link
+import ./listening { Ear, enter, heard, open_challenge, pots_in, recording }
+
+import ./views/pot_controls
+
+with test_tabs, Speaker = Ear {}
+
+fn text_of(tab: BrowserTab, selector: Str) -> Text { tab.texts(css(selector)).join(", ") }
+
+// The score, the best and the medals, such as "7, best 7, Bronze".
+fn card(tab: BrowserTab) -> Text {
+  best = text_of(tab, ".best").replace("Your best: ", "")
+  "{text_of(tab, ".score b")}, best {best}, {text_of(tab, ".cards .medals li")}"
+}
+
+fn click_times(tab: BrowserTab, label: Str, times: Int) {
+  for _ in 0..times { tab.click(label) }
+}
+
+fn is_erupting(tab: BrowserTab) -> Bool { tab.count(css(".geyser")) > 0 }
+
+test "the first challenge goes from no medal to gold, and then plays from the top" {
+  tab = open_tab("/")
+  tab.click("Challenges")
+  expect tab.is_visible("Challenge 1") and pots_in(tab) == "pot.1-peat.1-crater.1"
+  expect card(tab) == "1, best 1, No medal" and tab.is_visible("Bronze needs 3.")
+  expect tab.is_visible("Par: 6") and tab.is_visible("Limit: 12 beats")
+  tab.click("Right pot earlier")
+  expect pots_in(tab) == "pot.1-peat.1-crater.6" and card(tab) == "3, best 3, Bronze"
+  click_times(tab, "Right pot earlier", 2)
+  expect pots_in(tab) == "pot.1-peat.1-crater.4" and card(tab) == "4, best 4, Bronze"
+  expect tab.is_visible("Silver needs 5.") and not is_erupting(tab)
+  tab.click(css("#beat-5"))
+  click_times(tab, "Right pot earlier", 2)
+  expect pots_in(tab) == "pot.1-peat.1-crater.2" and card(tab) == "6, best 6, Bronze, Silver, Gold"
+  expect tab.is_visible("That's par!") and tab.is_visible("There's no higher medal.")
+  wait(1s)
+  expect is_erupting(tab) and heard() == "OPR PPR OEC TAR+*"
+}
+
+test "only a higher score replaces the best, and its button puts it back" {
+  tab = open_challenge(2)
+  expect tab.is_visible("Par: 11") and card(tab) == "3, best 3, No medal"
+  tab.type("Middle pot", "MACARONI")
+  expect card(tab) == "7, best 7, Bronze"
+  tab.type("Left pot", "TACO")
+  expect card(tab) == "2, best 7, Bronze"
+  tab.click("Middle pot later")
+  expect card(tab) == "8, best 8, Bronze" and tab.is_visible("Silver needs 9.")
+  click_times(tab, "Middle pot later", 2)
+  expect pots_in(tab) == "taco.1-macaroni.4-butter.1" and card(tab) == "8, best 8, Bronze"
+  tab.click("Your best: 8")
+  expect pots_in(tab) == "taco.1-macaroni.2-butter.1"
+}
+
+test "pots with two words of one length score, but don't count" {
+  tab = open_challenge(2)
+  expect text_of(tab, ".verdict") == "These pots count, with a cycle of 12 beats."
+  tab.type("Middle pot", "SOUP")
+  tab.type("Left pot", "TACO")
+  expect pots_in(tab) == "taco.1-soup.1-butter.1" and tab.is_visible("Beat 1 of 12")
+  expect card(tab) == "4, best 3, No medal"
+  expect text_of(tab, ".verdict") == "These pots don't count: the three lengths must differ."
+}
+
+test "a cycle that's over the limit plays in full but doesn't count, and free play is left alone" {
+  set_time_limit(2m)
+  tab = open_challenge(3)
+  expect tab.is_visible("Par: 12") and card(tab) == "2, best 2, No medal"
+  tab.type("Left pot", "LOBSTER")
+  tab.type("Middle pot", "LAGOON")
+  tab.type("Right pot", "BOAT")
+  expect card(tab) == "18, best 2, No medal" and not is_erupting(tab) and tab.is_visible("Play")
+  expect text_of(tab, ".verdict")
+    == "These pots don't count: the cycle of 84 beats is over the limit."
+  tab.click("Play")
+  wait(83 * 400ms + 200ms)
+  tab.click("Pause")
+  expect tab.is_visible("Beat 84 of 84") and recording().size == 84
+  expect heard().bytes.filter(byte => byte is 'A'..='Z') == tab.texts(css(".cell")).join("").bytes
+  expect heard().bytes.count(byte => byte == '*') == 18 and text_of(tab, ".badge") == "18"
+
+  tab.type("Right pot", "NET")
+  expect text_of(tab, ".verdict") == "These pots count, with a cycle of 42 beats."
+  expect card(tab) == "5, best 5, No medal"
+  tab.click("Middle pot earlier")
+  expect card(tab) == "11, best 11, Bronze, Silver" and tab.is_visible("Gold needs 12.")
+  tab.click("Middle pot earlier")
+  expect pots_in(tab) == "lobster.1-lagoon.5-net.1" and is_erupting(tab)
+  expect card(tab) == "12, best 12, Bronze, Silver, Gold"
+  tab.click("Free play")
+  expect pots_in(tab) == "warm.2-oasis.1-mud.1" and tab.is_visible("Your best: 12")
+  tab.click("Puzzles")
+  expect pots_in(tab) == "pot.1-heat.1-crater.1" and tab.is_visible("Puzzle 3, not solved")
+}
+
+test "medals that follow a hint are marked for good, and an earlier one stays unaided" {
+  tab = open_challenge(2)
+  tab.type("Middle pot", "MACARONI")
+  for _ in 0..3 {
+    if text_of(tab, ".score b") != "11" { tab.click("Hint") }
+  }
+
+  medals = "Bronze, Silver hinted, Gold hinted"
+  expect card(tab) == "11, best 11, {medals}" and tab.is_disabled("Hint")
+  answer = link.decode(pots_in(tab)) else panic("the controls can't be read")
+  tab.click("Start over")
+  tab.reload()
+  tab.click("Challenges")
+  tab.click("Next challenge")
+  expect pots_in(tab) == "tea.1-taco.1-butter.1" and card(tab) == "3, best 11, {medals}"
+  for seat, pot in answer.pots {
+    tab.type(pot_controls.names[seat], capitals(pot.word))
+    click_times(tab, "{pot_controls.names[seat]} later", pot.start)
+  }
+
+  expect card(tab) == "11, best 11, {medals}"
+}
+
+test "the keys pass words without a trace on the pots, and the tray says which pot has each" {
+  tab = open_challenge(3)
+  tab.focus("Left pot")
+  while tab.value("Left pot") != "lobster" { tab.press("down") }
+  tab.press("tab")
+  expect pots_in(tab) == "lobster.1-tide.1-lagoon.1" and text_of(tab, ".score b") == "7"
+  expect text_of(tab, ".verdict")
+    == "These pots don't count: the cycle of 84 beats is over the limit."
+  expect text_of(tab, ".tray li")
+    == "NET, TIDE middle pot, LAGOON right pot, BOAT, SHRIMP, LOBSTER left pot"
+}
+
+test "pots that the keys only pass set a best" {
+  tab = open_challenge(2)
+  tab.press_in("Middle pot", "end")
+  for _ in 0..3 { tab.press("up") }
+  expect pots_in(tab) == "tea.1-taco.1-butter.1" and card(tab) == "3, best 7, Bronze"
+}
+
+test "two tabs share each challenge, and neither lowers the other's best" {
+  (first, second, third) = (open_challenge(2), open_challenge(2), open_challenge(1))
+  first.type("Middle pot", "MACARONI")
+  third.click("Right pot earlier")
+  second.click("Start over")
+  expect pots_in(first) == "tea.1-taco.1-butter.1" and card(first) == "3, best 7, Bronze"
+  third.click("Next challenge")
+  expect card(third) == "3, best 7, Bronze"
+  enter(first, "Challenge number", "1")
+  expect card(first) == "3, best 3, Bronze"
+}
+
+test "the game first opens on the lowest without gold, and then stays where it was left" {
+  tab = open_challenge(3)
+  for number in [3, 1] {
+    enter(tab, "Challenge number", "{number}")
+    while not tab.is_disabled("Hint") { tab.click("Hint") }
+  }
+
+  tab.click("Free play")
+  tab.click("Challenges")
+  expect tab.is_visible("Challenge 1")
+  tab.reload()
+  tab.click("Puzzles")
+  tab.click("Challenges")
+  expect tab.is_visible("Challenge 2")
+}
+
+test "only a number from 1 to 200 opens a challenge, and the last has no next" {
+  tab = open_challenge(199)
+  for typed in ["0", "201", "mud", ""] {
+    enter(tab, "Challenge number", typed)
+    expect tab.is_visible("Challenge 199") and tab.is_visible("Choose a number from 1 to 200.")
+  }
+
+  tab.click("Next challenge")
+  expect tab.is_visible("Challenge 200") and tab.is_disabled("Next challenge")
+  expect tab.stored(:local, "challenges") is none
+}

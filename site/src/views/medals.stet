@@ -1,0 +1,15 @@
+// The medals that have been earned in one challenge.
+import icons { Icon }
+import ../attempt { Attempt }
+
+pub view Medals(standing: Attempt) {
+  <ul class="medals" aria-label="Medals">
+    if standing.medal == :no_medal { <li class="muted">{standing.medal.label}</li> }
+    for medal in attempt.medals if standing.has(medal) {
+      <li class={medal.name}>
+        <Icon name={icons.medal}/>
+        <span>{medal.label}if standing.is_hinted(medal) { " "<small>"hinted"</small> }</span>
+      </li>
+    }
+  </ul>
+}
