@@ -12,13 +12,16 @@ live progress = storage.slot("challenges", Progress {})
 
 pub var number: Number = 1
 pub live current = challenge_book.numbered(@number)
-pub live standing = attempt.resume(@current, @progress.value.attempts.get(@number))
+pub live standing = attempt.resume(@current, saved(@number))
+
+// It's none until a pot has been changed in that challenge.
+pub fn saved(which: Number) -> Attempt? { @progress.value.attempts.get(which) }
 
 pub fn open(which: Number) { @number = which }
 
 pub fn lowest_without_gold() -> Number {
   for which in 1..=challenge_book.last_number {
-    if @progress.value.attempts.get(which)?.medal != some(:gold) { return which }
+    if saved(which)?.medal != some(:gold) { return which }
   }
 
   1
@@ -29,7 +32,7 @@ pub fn arrange(next: Trio, is_hint: Bool) {
   if next == @standing.pots { return }
   (which, challenge) = (@number, @current)
   @progress.change(it => {
-    saved = attempt.resume(challenge, it.attempts.get(which))
-    it.attempts[which] = saved.after(challenge, next, is_hint)
+    newest = attempt.resume(challenge, it.attempts.get(which))
+    it.attempts[which] = newest.after(challenge, next, is_hint)
   })
 }

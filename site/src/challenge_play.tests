@@ -178,3 +178,23 @@ test "only a number from 1 to 200 opens a challenge, and the last has no next" {
   expect tab.is_visible("Challenge 200") and tab.is_disabled("Next challenge")
   expect tab.stored(:local, "challenges") is none
 }
+
+test "the list has just the challenges that are begun, with their medals, and opens one" {
+  tab = open_challenge(5)
+  tab.click("Start over")
+  tab.click("List of challenges begun")
+  expect tab.is_visible("None yet. Change a pot to begin a challenge.")
+  tab.click("Close")
+  enter(tab, "Challenge number", "100")
+  while not tab.is_disabled("Hint") { tab.click("Hint") }
+  for (number, move) in [(3, "Left pot later"), (1, "Right pot earlier")] {
+    enter(tab, "Challenge number", "{number}")
+    tab.click(move)
+  }
+
+  tab.click("List of challenges begun")
+  expect tab.texts(css("dialog tbody tr"))
+    == ["1 Bronze", "3 No medal", "100 Bronze hinted Silver hinted Gold hinted"]
+  tab.click("Open challenge 3")
+  expect tab.count(css("dialog")) == 0 and pots_in(tab) == "net.2-tide.1-lagoon.1"
+}

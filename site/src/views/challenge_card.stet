@@ -7,6 +7,7 @@ import ../challenge_book { Number, last_number }
 import ../challenge_play
 import ../game
 import ../trio { Trio }
+import ./challenge_list { ChallengeList }
 import ./medals { Medals }
 import ./pot_controls
 import ./tray { Tray }
@@ -84,6 +85,7 @@ view Chooser() {
       />
       <button class="small">"Open"</button>
     </form>
+    <ChallengeList/>
     <button
       class="small"
       class.primary={game.is_solved}
