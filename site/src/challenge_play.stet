@@ -1,8 +1,10 @@
 // The challenge that's open, and how far the player has got with each.
 import json { Json }
+import router
 import storage
+import widgets/toasts
 import ./attempt { Attempt }
-import ./challenge_book { Number }
+import ./challenge_book { Number, last_number }
 import ./trio { Trio }
 
 data Progress { attempts: Map<Int, Attempt> = Map() }
@@ -10,17 +12,22 @@ Progress is Json
 
 live progress = storage.slot("challenges", Progress {})
 
-pub var number: Number = 1
+pub live linked = challenge_book.read_number(router.query("challenge") else "")
+
+pub var number: Number = @linked else 1
 pub live current = challenge_book.numbered(@number)
 pub live standing = attempt.resume(@current, saved(@number))
 
 // It's none until a pot has been changed in that challenge.
 pub fn saved(which: Number) -> Attempt? { @progress.value.attempts.get(which) }
 
-pub fn open(which: Number) { @number = which }
+pub fn open(which: Number) {
+  @number = which
+  if @linked != which { leave_link() }
+}
 
 pub fn lowest_without_gold() -> Number {
-  for which in 1..=challenge_book.last_number {
+  for which in 1..=last_number {
     if saved(which)?.medal != some(:gold) { return which }
   }
 
@@ -35,4 +42,18 @@ pub fn arrange(next: Trio, is_hint: Bool) {
     newest = attempt.resume(challenge, it.attempts.get(which))
     it.attempts[which] = newest.after(challenge, next, is_hint)
   })
+}
+
+// The address names a challenge only while that one is showing.
+pub fn leave_link() {
+  if router.query("challenge") is not none { router.replace("/") }
+}
+
+task check_link {
+  if router.query("challenge") is none or @linked is not none { return }
+  toasts.show(
+    "That link isn't to a challenge from 1 to {last_number}, so here's free play.",
+    kind: :warning,
+  )
+  leave_link()
 }

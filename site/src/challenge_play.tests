@@ -198,3 +198,45 @@ test "the list has just the challenges that are begun, with their medals, and op
   tab.click("Open challenge 3")
   expect tab.count(css("dialog")) == 0 and pots_in(tab) == "net.2-tide.1-lagoon.1"
 }
+
+test "a link gives away no pots, shows the receiver's own progress, and saves nothing" {
+  tab = open_challenge(3)
+  tab.type("Left pot", "LOBSTER")
+  tab.type("Middle pot", "LAGOON")
+  tab.type("Right pot", "NET")
+  click_times(tab, "Middle pot earlier", 2)
+  tab.click("Share")
+  expect (tab.copied() else "").ends_with("/?challenge=3")
+
+  friend = open_tab("/?challenge=3", browser: "friend")
+  expect pots_in(friend) == "net.1-tide.1-lagoon.1" and card(friend) == "2, best 2, No medal"
+  for key in ["challenges", "puzzles", "pots", "best", "collection"] {
+    expect friend.stored(:local, key) is none
+  }
+
+  mine = open_tab("/?challenge=3")
+  expect pots_in(mine) == "lobster.1-lagoon.5-net.1" and mine.is_visible("Play")
+  expect card(mine) == "12, best 12, Bronze, Silver, Gold"
+  expect mine.stored(:local, "challenges") is not none
+  expect open_tab("/?challenge=200").is_visible("Challenge 200")
+}
+
+test "a link to anything but a challenge gets a warning, and free play with the player's own pots" {
+  tab = open_tab("/")
+  enter(tab, "Left pot", "salt")
+  tab.visit("/?challenge{each("=0", "=201", "=mud", "=-1", "=1.5", "=", "")}")
+  expect tab.is_visible("That link isn't to a challenge from 1 to 200, so here's free play.")
+  expect pots_in(tab) == "salt.2-oasis.1-mud.1" and tab.is_visible("Surprise me")
+  expect tab.address() == "/"
+}
+
+test "a link stays in the address until the player goes elsewhere" {
+  tab = open_tab("/?challenge=17")
+  tab.click("Left pot later")
+  tab.reload()
+  expect tab.is_visible("Challenge 17")
+  (away, expected) = each(("Next challenge", "Challenge 18"), ("Free play", "Challenge 17"))
+  tab.click(away)
+  tab.click("Challenges")
+  expect tab.address() == "/" and tab.is_visible(expected)
+}

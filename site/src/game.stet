@@ -15,8 +15,8 @@ pub table Mode | label: Str {
   challenges | "Challenges"
 }
 
-pub var mode = Mode.free
-var seen = Set<Mode>()
+pub var mode: Mode = if challenge_play.linked is none { :free } else { :challenges }
+var seen = Set.of([@mode])
 
 pub live pots = match @mode {
   :free => free_play.pots
@@ -48,6 +48,7 @@ pub fn set_mode(next: Mode) {
 
   @seen.add(next)
   @mode = next
+  challenge_play.leave_link()
   player.rewind()
 }
 

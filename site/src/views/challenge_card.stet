@@ -6,6 +6,7 @@ import ../challenge
 import ../challenge_book { Number, last_number }
 import ../challenge_play
 import ../game
+import ../sharing
 import ../trio { Trio }
 import ./challenge_list { ChallengeList }
 import ./medals { Medals }
@@ -48,6 +49,9 @@ pub view ChallengeCard() {
     <footer>
       <HintButton/>
       <StartOverButton/>
+      <button class="small" on.click={sharing.share("challenge={challenge_play.number}", "this challenge")}>
+        <Icon name={icons.link}/>"Share"
+      </button>
     </footer>
   </section>
 }

@@ -1,12 +1,11 @@
 // Free play's score, and the buttons that act on all three pots.
-import browser
 import icons { Icon }
-import widgets/toasts
 import ../free_play
 import ../game
 import ../lexicon { capitals }
 import ../link
 import ../player
+import ../sharing
 import ../trio { Word }
 
 table Rank | title: Str         | from: Int {
@@ -56,7 +55,7 @@ pub view ScoreCard() {
       <button class="small" disabled={not free_play.can_undo} on.click={free_play.step_back()}>
         <Icon name={icons.undo_2}/>"Undo"
       </button>
-      <button class="small" on.click={share()}><Icon name={icons.link}/>"Share"</button>
+      <button class="small" on.click={sharing.share("pots={link.encode(game.pots)}", "these pots")}><Icon name={icons.link}/>"Share"</button>
     </div>
     // This comes last, so that no button moves from under a click that enters a word.
     if not free_play.friends_words.is_empty() { <FriendsNote words={free_play.friends_words}/> }
@@ -72,15 +71,4 @@ view FriendsNote(words: [Word]) {
       <b>{capitals(word)}</b>
     }
   </p>
-}
-
-action share() {
-  skip if running
-
-  address = "{window.location.origin}{window.location.pathname}?pots={link.encode(game.pots)}"
-  if await Clipboard.write(address) {
-    toasts.show("Copied a link to these pots.", kind: :success)
-  } else {
-    toasts.show("Copy this link: {address}", duration: 0s)
-  }
 }
