@@ -34,9 +34,25 @@ test "the longest cycle and the puzzles both fit a small phone" {
   expect not tab.overflows_horizontally(css("html"))
 }
 
+test "a challenge, its medals and their list fit a small phone" {
+  tab = open_tab("/?challenge=2")
+  tab.resize(340, 700)
+  for _ in 0..3 { tab.click("Hint") }
+  tab.click("Pause")
+  expect not tab.overflows_horizontally(css("html, [aria-label=Challenge]"))
+  tab.press_in("List of challenges begun", "enter")
+  expect not tab.overflows_horizontally(css("dialog, .begun"))
+}
+
+test "the help explains challenges" {
+  tab = open_tab("/")
+  tab.click("How to play")
+  expect tab.has_text(css("dialog"), "Par is the most that such pots can score.")
+}
+
 test "random clicking and typing breaks nothing" {
   set_time_limit(3m)
   tab = open_tab("/")
-  tab.click(each("Free play", "Puzzles"))
+  tab.click(each("Free play", "Puzzles", "Challenges"))
   tab.run_random_steps(40)
 }

@@ -33,6 +33,13 @@ pub view Help() {
         "some beats are marked, and three of the words on offer can hit them all. "
         "A clue's letter is underlined once its pot says it on the right beat."
       </p>
+      <p>
+        <b>"In a challenge, "</b>
+        "pick three of the words on offer and their starting beats, to score as high as you can. "
+        "Pots count only if their three lengths differ and their cycle is within the limit. "
+        "Par is the most that such pots can score. Half of it earns bronze, three quarters silver, and par itself gold. "
+        "Three hints reach par, but medals that come by or after a hint are marked as hinted for good."
+      </p>
       <p>"Click any beat of the chart to hear it. There, the arrow keys step and Space plays."</p>
       <shortcuts.Sheet commands={keys.commands}/>
       <footer><button on.click={@is_open = false}>"Close"</button></footer>
