@@ -1,11 +1,11 @@
 #!/usr/bin/env node
-// Measures each pot's word chooser in Puzzles. Its arrow is a background, which no page test can see.
+// Measures each pot's word chooser in Puzzles and Challenges. Its arrow is a background, which no page test can see.
 import assert from "node:assert/strict"
 import { runInPage, until } from "./support/page.mjs"
 
 // This runs in the page, and opens a second copy in a frame, whose width it can set. Distances are
 // in pixels, from the inside of the chooser's right border.
-async function measure({ widths, puzzles }) {
+async function measure({ widths, puzzles, challenges }) {
   const frame = document.body.appendChild(document.createElement("iframe"))
   frame.src = "/index.html"
   const all = selector => [...frame.contentDocument.querySelectorAll(selector)]
@@ -15,9 +15,7 @@ async function measure({ widths, puzzles }) {
 
   const pen = document.createElement("canvas").getContext("2d")
   const choosers = []
-  for (const puzzle of puzzles) {
-    all(".pip")[puzzle - 1].click()
-    await until("a puzzle", () => all(".pip")[puzzle - 1].ariaCurrent === "true")
+  function measureAll(where) {
     for (const width of widths) {
       frame.style = `width: ${width}px; max-width: none; height: 4000px; border: 0`
       for (const select of all("select.pot-word")) {
@@ -26,7 +24,7 @@ async function measure({ widths, puzzles }) {
         pen.font = `${style.fontWeight} ${style.fontSize} ${style.fontFamily}`
         pen.letterSpacing = style.letterSpacing
         choosers.push({
-          name: `In puzzle ${puzzle} at ${width} pixels, ${select.ariaLabel}`,
+          name: `In ${where} at ${width} pixels, ${select.ariaLabel}`,
           strokes: [...style.backgroundPositionX.matchAll(/([\d.]+)px/g)].map(found => Number(found[1])),
           strokeWidth: parseFloat(style.backgroundSize),
           padding: parseFloat(style.paddingRight),
@@ -37,14 +35,29 @@ async function measure({ widths, puzzles }) {
     }
   }
 
+  for (const puzzle of puzzles) {
+    all(".pip")[puzzle - 1].click()
+    await until("a puzzle", () => all(".pip")[puzzle - 1].ariaCurrent === "true")
+    measureAll(`puzzle ${puzzle}`)
+  }
+
+  for (const challenge of challenges) {
+    frame.src = `/index.html?challenge=${challenge}`
+    await until("a challenge", () => all("h2").some(title => title.textContent === `Challenge ${challenge}`))
+    measureAll(`challenge ${challenge}`)
+  }
+
   return choosers
 }
 
 // These are some phones, and both sides of each width at which the layout changes.
 const widths = [320, 340, 390, 700, 701, 1020, 1021, 1200, 1201]
 const puzzles = Array.from({ length: 12 }, (_, index) => index + 1)
-const choosers = await runInPage(measure, { widths, puzzles })
-assert.equal(choosers.length, 3 * widths.length * puzzles.length)
+
+// These have the widest words.
+const challenges = [2, 4, 9, 52, 59, 63, 81, 158]
+const choosers = await runInPage(measure, { widths, puzzles, challenges })
+assert.equal(choosers.length, 3 * widths.length * (puzzles.length + challenges.length))
 
 for (const { name, strokes: [left, right], strokeWidth, padding, room, widestWord } of choosers) {
   assert(Math.abs(left - right - strokeWidth) <= 1, `${name} has strokes that don't meet as an arrow.`)

@@ -43,3 +43,16 @@ for (const lag of [0, 200]) {
   const { gaps } = await record("Stopping", [...openPuzzle, controls.playOrPause, ...steps], { lag })
   assert(gaps.length > 20, `With ${lag} ms of lag, only ${gaps.length} beats were heard.`)
 }
+
+// In a challenge too, no change disturbs a beat, whether the pots reach par, count or don't.
+for (const lag of [0, 200]) {
+  const words = ["net", "tide", "lagoon", "boat", "shrimp", "lobster"]
+  const changes = drawSteps(60, () => oneOf([
+    [controls.later(below(3))], [controls.word(below(3), oneOf(words))], [controls.word(below(3), oneOf(words))],
+    [controls.challengeStartOver], [controls.challengeBest], Array(3).fill(controls.challengeHint),
+  ]))
+  const steps = [controls.challenges, controls.challenge(3), controls.tempo(300), controls.playOrPause, ...changes]
+  const { beats, gaps } = await record("A challenge", steps, { lag })
+  assert(gaps.length > 30 && beats.includes("*"), `With ${lag} ms of lag, too little was heard: ${beats}`)
+  assert.deepEqual(gaps, gaps.map(() => 200))
+}

@@ -2,6 +2,7 @@
 import random
 import test_tabs { BrowserTab, css, open_tab, wait }
 import ./audio/speaker { Speaker }
+import ./game { Mode }
 import ./lexicon { capitals }
 import ./link
 import ./listening { Ear, gaps, heard, pots_in, recording }
@@ -185,6 +186,30 @@ test "a puzzle that's solved during play goes to the top on the first beat that 
   expect_steady(400ms)
 }
 
+test "reaching par during play goes to the top on the first beat that can still change" {
+  (warning, expected) = each((200ms, "PPC OER PPR OEC TAR+*"), (10ms, "PPC OER TAA PPR OEC"))
+  tab = open_tab("/?challenge=1")
+  start_playing(tab)
+  wait(2 * 400ms - warning)
+  tab.click("Right pot later")
+  expect tab.is_visible("That's par!") and tab.texts(css(".score b")) == ["6"]
+  wait(warning + 2 * 400ms)
+  expect heard() == expected
+  expect_steady(400ms)
+}
+
+test "putting back a best that's at par plays from the top, and cuts off nothing" {
+  tab = open_tab("/?challenge=1")
+  tab.click("Right pot later")
+  while recording().is_empty() { wait(10ms) }
+  tab.click("Start over")
+  wait(2 * 400ms + 100ms)
+  tab.click("Your best: 6")
+  wait(2 * 400ms)
+  expect heard() == "PPR OER TAA PPR OEC"
+  expect_steady(400ms)
+}
+
 test "a change from another tab spares a beat too" {
   (tab, other) = (open_tab("/"), open_tab("/"))
   start_playing(tab)
@@ -199,18 +224,27 @@ test "a change from another tab spares a beat too" {
 
 type Change = arrow(Seat) | word(Seat, Text) | suggested | taken_back
 
-fn draw_change(edit rng: random.Rng) -> Change {
+// Puzzle 3 and challenge 3 have these in their trays.
+fn words_for(mode: Mode) -> List<Text> {
+  if mode == :challenges {
+    ["net", "boat", "lagoon", "lobster"]
+  } else {
+    ["eel", "frog", "otter", "ripple"]
+  }
+}
+
+fn draw_change(edit rng: random.Rng, mode: Mode) -> Change {
   seat = trio.seats[rng.below(3)]
   match rng.below(6) {
     0 | 1 => :arrow(seat)
-    2 | 3 => :word(seat, ["eel", "frog", "otter", "ripple"][rng.below(4)])
+    2 | 3 => :word(seat, words_for(mode)[rng.below(4)])
     4 => :suggested
     else => :taken_back
   }
 }
 
 // Each game has its own ways to choose a word, to be given some, and to go back.
-fn make(tab: BrowserTab, change: Change, is_puzzle: Bool) {
+fn make(tab: BrowserTab, change: Change, has_tray: Bool) {
   match change {
     :arrow(seat) => {
       before = asked_for(tab).pots[seat]
@@ -219,11 +253,11 @@ fn make(tab: BrowserTab, change: Change, is_puzzle: Bool) {
     }
     :word(seat, word) => {
       tab.type(css(".control.seat-{seat} .pot-word"), capitals(word))
-      if not is_puzzle { tab.press("enter") }
+      if not has_tray { tab.press("enter") }
       expect asked_for(tab).pots[seat].word == word
     }
-    :suggested => click_if_offered(tab, if is_puzzle { "Hint" } else { "Surprise me" })
-    :taken_back => if is_puzzle { tab.click("Start over") } else { click_if_offered(tab, "Undo") }
+    :suggested => click_if_offered(tab, if has_tray { "Hint" } else { "Surprise me" })
+    :taken_back => if has_tray { tab.click("Start over") } else { click_if_offered(tab, "Undo") }
   }
 }
 
@@ -249,11 +283,11 @@ const ample = 60ms
 test "every beat is heard once, on time and as it's shown, however the pots are changed"
     with Speaker = Ear { delay: each(0ms, 200ms, 500ms) } {
   set_time_limit(3m)
-  (tempo, is_puzzle) = (each(60, 150, 300), each(false, true))
+  (tempo, mode) = (each(60, 150, 300), each(Mode.free, Mode.puzzles, Mode.challenges))
   var rng = random.new(tempo + Speaker.delay.ms())
-  steps = List.filled_by(16, _ => (rng.below(60) * 10ms, some(draw_change(edit rng))))
-  tab = open_tab("/")
-  if is_puzzle {
+  steps = List.filled_by(16, _ => (rng.below(60) * 10ms, some(draw_change(edit rng, mode))))
+  tab = open_tab(if mode == :challenges { "/?challenge=3" } else { "/" })
+  if mode == :puzzles {
     tab.click("Puzzles")
     tab.click("Puzzle 3, not solved")
   }
@@ -284,7 +318,7 @@ test "every beat is heard once, on time and as it's shown, however the pots are 
     }
 
     wait(until - speaker.now())
-    make(tab, change else break, is_puzzle)
+    make(tab, change else break, mode != :free)
     pots = asked_for(tab)
     if pots == history.last()?.pots { continue }
     history.push(Asked { pots, at: until })

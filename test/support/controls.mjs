@@ -10,6 +10,11 @@ export const beat = number => ({ target: `#beat-${number}`, picksABeat: true })
 export const toTheTop = click("[aria-label='Back to beat 1']")
 export const otherGame = click("[role=tab][aria-selected=false]")
 export const puzzle = number => click(`.pip:nth-child(${number})`)
+export const challenges = click("[role=tab]:nth-child(3)")
+export const challenge = number => enter("[aria-label='Challenge number']", number)
+export const challengeHint = click("[aria-label=Challenge] footer button:nth-child(1)")
+export const challengeStartOver = click("[aria-label=Challenge] footer button:nth-child(2)")
+export const challengeBest = click(".best")
 export const hintOrNext = click("[aria-label=Puzzle] footer button")
 export const startOver = click("[aria-label='Start over']")
 
