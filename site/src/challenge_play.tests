@@ -1,3 +1,4 @@
+import random
 import test_tabs { BrowserTab, css, open_tab, wait }
 import ./audio/speaker { Speaker }
 import ./lexicon { capitals }
@@ -239,4 +240,51 @@ test "a link stays in the address until the player goes elsewhere" {
   tab.click(away)
   tab.click("Challenges")
   expect tab.address() == "/" and tab.is_visible(expected)
+}
+
+// A plain model of the best and the medals in challenge 2, whose medals need 6, 9 and 11.
+data Model { best: Text, best_score: Int, medals: List<Text> = [], was_hinted: Bool = false }
+
+fn Model.see(edit self, code: Str, score: Int) {
+  lengths = code.split('-').list().map(pot => pot.size - ".1".size)
+
+  // Words of 3, 4, 6 and 8 letters always come round within the limit.
+  if Set.of(lengths).size < 3 or score <= @best_score { return }
+  (@best, @best_score) = (code, score)
+  for order, (name, needs) in [("Bronze", 6), ("Silver", 9), ("Gold", 11)] {
+    if score >= needs and @medals.size == order {
+      @medals.push(if @was_hinted { "{name} hinted" } else { name })
+    }
+  }
+}
+
+test "random play in two tabs keeps the best and the medals that a plain model does" {
+  set_time_limit(2m)
+  var rng = random.new(each(0..4))
+  var model = Model { best: "tea.1-taco.1-butter.1", best_score: 3 }
+  tabs = [open_tab("/?challenge=2"), open_tab("/?challenge=2")]
+  for _ in 0..30 {
+    (tab, chooser) = (tabs[rng.below(2)], pot_controls.names[rng.below(3)])
+    match rng.below(12) {
+      0..=2 => tab.click("{chooser} later")
+      3..=6 => tab.type(chooser, ["TEA", "TACO", "BUTTER", "SOUP", "MACARONI"][rng.below(5)])
+      7 => tab.click("Start over")
+      8 => tab.reload()
+      9 => {
+        tab.click(css(".best"))
+        expect pots_in(tab) == model.best
+      }
+      else => if not tab.is_disabled("Hint") {
+        tab.click("Hint")
+        model.was_hinted = true
+      }
+    }
+
+    score = text_of(tab, ".score b").to_int() else panic("there's no score")
+    model.see(pots_in(tab), score)
+    medals = if model.medals.is_empty() { "No medal" } else { model.medals.join(", ") }
+    for either in tabs {
+      expect card(either) == "{score}, best {model.best_score}, {medals}"
+    }
+  }
 }
