@@ -1,5 +1,6 @@
 // A challenge asks for the highest score that its tray can make, within a limit on the cycle.
 import ./chart { Chart }
+import ./lexicon
 import ./puzzle
 import ./trio { Pot, Seat, Trio, Word }
 
@@ -32,42 +33,113 @@ fn is_within(tray: [Word], limit: Size, pots: Trio) -> Bool {
 
 // Returns none unless the tray's first three words count.
 pub fn Challenge.new(tray: [Word], limit: Size) -> Challenge? {
+  claim (result is not none) == (tray.size >= 3 and is_within(tray, limit, opening_of(tray)))
   claim if result is some(made) { made.tray == tray and made.limit == limit }
 
   if tray.size < 3 or not is_within(tray, limit, opening_of(tray)) { return none }
-  var answer = opening_of(tray), par = score(answer)
-  for left in tray {
-    for middle in tray {
-      for right in tray {
-        if not is_within(tray, limit, Trio(left, middle, right)) { continue }
-        pots = best_starts(left, middle, right)
-        if score(pots) > par { (answer, par) = (pots, score(pots)) }
-      }
-    }
+  tried = candidates(tray, limit)
+  answer = tried.max_by(pots => score(pots)) else panic("the opening pots are a candidate")
+
+  // Any other pots that count can be delayed until they're a candidate, which loses them nothing.
+  prove every pots: Trio {
+    if is_within(tray, limit, pots) { score(pots) <= score(answer) }
+  } by {
+    spec delay = i8(pots.length(0) - pots.pots[0].start)
+    delaying_loses_nothing(pots, delay)
+    prove if is_within(tray, limit, pots) { tried.has(delayed(pots, delay)) }
   }
 
-  Challenge { tray, limit, par, answer }
+  Challenge { tray, limit, par: score(answer), answer }
 }
 
-// Moving all three pots by a beat leaves the score as it is, so the left one can stay on beat 1.
-fn best_starts(left: Word, middle: Word, right: Word) -> Trio {
-  var best = Trio(left, middle, right), highest = score(best)
-  for middle_start in 0..middle.size {
-    for right_start in 0..right.size {
-      pots = Trio {
-        pots: [
-          Pot { word: left },
-          Pot { word: middle, start: middle_start },
-          Pot { word: right, start: right_start },
-        ],
-      }
+// All the pots that count and have the left one on beat 1.
+fn candidates(tray: [Word], limit: Size) -> List<Trio> {
+  claim every pots in result { is_within(tray, limit, pots) }
+  claim every pots: Trio {
+    if is_within(tray, limit, pots) and pots.pots[0].start == 0 { result.has(pots) }
+  }
 
-      points = score(pots)
-      if points > highest { (best, highest) = (pots, points) }
+  choices = pots_from(tray)
+  trios = trios_from(tray, choices)
+  prove every pots: Trio {
+    if is_within(tray, limit, pots) and pots.pots[0].start == 0 { trios.has(pots) }
+  } by {
+    prove if is_within(tray, limit, pots) {
+      tray.has(pots.pots[0].word) and choices.has(pots.pots[1]) and choices.has(pots.pots[2])
+    }
+
+    prove if pots.pots[0].start == 0 {
+      pots == Trio { pots: [Pot { word: pots.pots[0].word }, pots.pots[1], pots.pots[2]] }
     }
   }
 
-  best
+  trios.filter(pots => is_within(tray, limit, pots))
+}
+
+fn trios_from(tray: [Word], choices: [Pot]) -> List<Trio> {
+  claim every word in tray {
+    every middle in choices {
+      every right in choices { result.has(Trio { pots: [Pot { word }, middle, right] }) }
+    }
+  }
+
+  var found = List<Trio>()
+  for word in tray {
+    for middle in choices {
+      for right in choices { found.push(Trio { pots: [Pot { word }, middle, right] }) }
+    }
+  }
+
+  found
+}
+
+fn pots_from(tray: [Word]) -> List<Pot> {
+  claim every word in tray {
+    every start in 0..word.size { result.has(Pot { word, start }) }
+  }
+
+  var found = List<Pot>()
+  for word in tray {
+    for start in 0..word.size { found.push(Pot { word, start }) }
+  }
+
+  found
+}
+
+spec fn delayed(pots: Trio, delay: Delay) -> Trio {
+  Trio {
+    pots: [pots.pots[0].shifted(delay), pots.pots[1].shifted(delay), pots.pots[2].shifted(delay)],
+  }
+}
+
+type Delay = i8 where 0 <= it <= trio.longest_word
+
+// Pots that all start later say all the same words, later.
+proof fn delaying_loses_nothing(pots: Trio, delay: Delay) {
+  claim score(pots) <= score(delayed(pots, delay))
+
+  spec moved = delayed(pots, delay)
+  spec words = Chart(pots).vocabulary()
+  spec moved_words = Chart(moved).vocabulary()
+  prove every beat in 0..pots.cycle() {
+    moved_words.has(pots.letters_at(beat)) == lexicon.is_word(pots.letters_at(beat))
+  } by {
+    says_it_later(pots, delay, beat)
+    trio.cycle_repeats(moved, beat + delay)
+    prove Chart(moved).beats[(beat + delay) % moved.cycle()].letters == pots.letters_at(beat)
+  }
+
+  prove every word in words { moved_words.has(word) }
+  proof pigeonhole(words, word => word, moved_words)
+}
+
+proof fn says_it_later(pots: Trio, delay: Delay, beat: Size) {
+  require beat < pots.cycle()
+  claim delayed(pots, delay).letters_at(beat + delay) == pots.letters_at(beat)
+
+  prove every pot in pots.pots {
+    pot.shifted(delay).place_at(beat + delay) == pot.place_at(beat)
+  }
 }
 
 pub fn Challenge.opening(self) -> Trio {
