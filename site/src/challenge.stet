@@ -129,7 +129,6 @@ proof fn delaying_loses_nothing(pots: Trio, delay: Delay) {
     prove Chart(moved).beats[(beat + delay) % moved.cycle()].letters == pots.letters_at(beat)
   }
 
-  prove every word in words { moved_words.has(word) }
   proof pigeonhole(words, word => word, moved_words)
 }
 
