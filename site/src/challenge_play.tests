@@ -288,3 +288,26 @@ test "random play in two tabs keeps the best and the medals that a plain model d
     }
   }
 }
+
+test "the best doesn't fall when nothing can be saved" {
+  tab = open_tab("/?challenge=2")
+  tab.set_storage_full(true)
+  tab.type("Middle pot", "MACARONI")
+  tab.click("Start over")
+  expect card(tab) == "3, best 7, Bronze"
+}
+
+test "with gold in all 200, the list has them all, and the game opens on the first" {
+  set_time_limit(2m)
+  var full = Progress {}
+  for number in 1..=last_number {
+    opening = challenge_book.numbered(number).opening()
+    full.attempts[number] = Attempt { pots: opening, best: opening, medal: :gold, unaided: :gold }
+  }
+
+  tab = open_tab("/")
+  tab.store(:local, "challenges", json.encode(full))
+  tab.click("Challenges")
+  tab.click("List of challenges begun")
+  expect tab.is_visible("Challenge 1") and tab.count(css("dialog .gold")) == 200
+}
