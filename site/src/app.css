@@ -31,6 +31,7 @@ main :global([role="tabpanel"]) { margin: 0; padding: 0 }
 
 @media (max-width: 440px) {
   header { column-gap: 0 }
-  header :global([role="tablist"]) { gap: 12px; padding-right: 0 }
-  header :global([role="tab"]) { font-size: 0.95rem }
+  header :global([role="tablist"]) { gap: 10px; padding-right: 0 }
+  header :global([role="tab"]) { font-size: min(0.95rem, 4.1vw) }
+  header > :global(button) { padding-inline: 4px }
 }
