@@ -12,7 +12,7 @@ import ./trio { Seat, Trio, Word }
 pub table Mode | label: Str {
   free         | "Free play"
   puzzles      | "Puzzles"
-  challenges | "Challenges"
+  challenges   | "Challenges"
 }
 
 pub var mode: Mode = if challenge_play.linked is none { :free } else { :challenges }

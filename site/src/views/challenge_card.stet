@@ -49,7 +49,10 @@ pub view ChallengeCard() {
     <footer>
       <HintButton/>
       <StartOverButton/>
-      <button class="small" on.click={sharing.share("challenge={challenge_play.number}", "this challenge")}>
+      <button
+        class="small"
+        on.click={sharing.share("challenge={challenge_play.number}", "this challenge")}
+      >
         <Icon name={icons.link}/>"Share"
       </button>
     </footer>
@@ -59,8 +62,14 @@ pub view ChallengeCard() {
 fn verdict(pots: Trio, limit: Size) -> Text {
   var reasons = List<Text>()
   if not pots.has_different_lengths() { reasons.push("the three lengths must differ") }
-  if pots.cycle() > limit { reasons.push("the cycle of {pots.cycle()} beats is over the limit") }
-  if reasons.is_empty() { return "These pots count, with a cycle of {pots.cycle()} beats." }
+  if pots.cycle() > limit {
+    reasons.push("the cycle of {pots.cycle()} beats is over the limit")
+  }
+
+  if reasons.is_empty() {
+    return "These pots count, with a cycle of {pots.cycle()} beats."
+  }
+
   "These pots don't count: {reasons.join(", and ")}."
 }
 

@@ -25,7 +25,12 @@ pub view ChallengeList() {
           <Icon name={icons.x}/>
         </button>
       </header>
-      <Begun on.pick={game.open_challenge(value); @is_open = false}/>
+      <Begun
+        on.pick={
+          game.open_challenge(value)
+          @is_open = false
+        }
+      />
     </dialog.Dialog>
   }
 }

@@ -8,7 +8,9 @@ pub view Medals(standing: Attempt) {
     for medal in attempt.medals if standing.has(medal) {
       <li class={medal.name}>
         <Icon name={icons.medal}/>
-        <span>{medal.label}if standing.is_hinted(medal) { " "<small>"hinted"</small> }</span>
+        <span>
+          {medal.label}if standing.is_hinted(medal) { " "<small>"hinted"</small> }
+        </span>
       </li>
     }
   </ul>

@@ -93,7 +93,9 @@ view NextButton() {
 }
 
 view HintButton() {
-  <button class="small" on.click={pot_controls.give_hint(puzzle_play.current.hint(game.pots))}><Icon name={icons.lightbulb}/>"Hint"</button>
+  <button class="small" on.click={pot_controls.give_hint(puzzle_play.current.hint(game.pots))}>
+    <Icon name={icons.lightbulb}/>"Hint"
+  </button>
 }
 
 view StartOverButton() {

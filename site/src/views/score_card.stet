@@ -55,7 +55,9 @@ pub view ScoreCard() {
       <button class="small" disabled={not free_play.can_undo} on.click={free_play.step_back()}>
         <Icon name={icons.undo_2}/>"Undo"
       </button>
-      <button class="small" on.click={sharing.share("pots={link.encode(game.pots)}", "these pots")}><Icon name={icons.link}/>"Share"</button>
+      <button class="small" on.click={sharing.share("pots={link.encode(game.pots)}", "these pots")}>
+        <Icon name={icons.link}/>"Share"
+      </button>
     </div>
     // This comes last, so that no button moves from under a click that enters a word.
     if not free_play.friends_words.is_empty() { <FriendsNote words={free_play.friends_words}/> }
