@@ -1,0 +1,35 @@
+// The changes that Undo can take back, in each of one game's puzzles or challenges.
+import ./trio { Trio }
+
+// By its number, each has a trail of the pots that it has had, which ends with the latest.
+pub type History { trails: Map<Int, List<Trio>> = Map() }
+
+pub fn History.new() -> History { History {} }
+
+// The pots that led to these, oldest first. There are none if these came from somewhere else.
+fn History.earlier(self, which: Int, pots: Trio) -> List<Trio> {
+  var trail = copy @trails.get(which) else return []
+  if trail.pop() == pots { trail } else { [] }
+}
+
+pub fn History.can_undo(self, which: Int, pots: Trio) -> Bool {
+  not @earlier(which, pots).is_empty()
+}
+
+pub fn History.record(edit self, which: Int, pots: Trio, next: Trio) {
+  if next == pots { return }
+  @trails[which] = @earlier(which, pots) + [pots, next]
+}
+
+// Returns the pots to put back, if there's a change to take back.
+pub fn History.undo(edit self, which: Int, pots: Trio) -> Trio? {
+  earlier = @earlier(which, pots)
+  restored = try earlier.last()
+  @trails[which] = earlier
+  restored
+}
+
+// Forgets the changes to each one whose saved pots are no longer those that it was left with.
+pub fn History.forget_changed(edit self, saved: Map<Int, Trio>) {
+  @trails.retain((which, trail) => trail.last() == saved.get(which))
+}
