@@ -57,6 +57,7 @@ claim never uses Storage.set except [
   PotControls,
   ScoreCard,
   puzzle_card.HintButton,
+  puzzle_card.UndoButton,
   puzzle_card.StartOverButton,
   challenge_card.BestButton,
   challenge_card.HintButton,

@@ -88,3 +88,8 @@ pub fn try_answer(next: Trio, is_hint: Bool = false) {
 
   if @is_solved and not was_solved { player.play_from_top() }
 }
+
+pub fn step_back() {
+  puzzle_play.step_back()
+  if @is_solved { player.play_from_top() }
+}

@@ -30,6 +30,6 @@ pub fn History.undo(edit self, which: Int, pots: Trio) -> Trio? {
 }
 
 // Forgets the changes to each one whose saved pots are no longer those that it was left with.
-pub fn History.forget_changed(edit self, saved: Map<Int, Trio>) {
-  @trails.retain((which, trail) => trail.last() == saved.get(which))
+pub fn History.forget_changed(edit self, saved_pots: fn(Int) -> Trio?) {
+  @trails.retain((which, trail) => trail.last() == saved_pots(which))
 }

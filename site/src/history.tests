@@ -44,6 +44,6 @@ test "Undo never goes back past pots that came from somewhere else" {
 
 test "only a number whose saved pots have changed is forgotten" {
   var history = two_trails()
-  history.forget_changed(Map.of([(3, first), (4, second)], entry => entry))
+  history.forget_changed(which => if which == 3 { first } else { second })
   expect not history.can_undo(3, third) and history.can_undo(4, second)
 }

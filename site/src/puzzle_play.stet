@@ -2,6 +2,7 @@
 import json { Json }
 import storage
 import ./chart { Chart }
+import ./history { History }
 import ./puzzle_book { Number }
 import ./trio { Trio }
 
@@ -16,7 +17,8 @@ data Attempt { pots: Trio? = none, was_hinted: Bool = false, medal: Medal = :uns
 data Progress { attempts: Map<Int, Attempt> = Map() }
 Progress is Json
 
-live progress = storage.slot("puzzles", Progress {})
+var changes = History()
+live progress = storage.slot("puzzles", Progress {}, on.outside_change: forget_changed())
 
 pub var number: Number = 1
 pub live current = puzzle_book.numbered(@number)
@@ -26,6 +28,8 @@ pub live pots = match attempt(@number).pots {
   some(saved) if @current.allows(saved) => saved
   else => @current.opening()
 }
+
+pub live can_undo = @changes.can_undo(@number, @pots)
 
 fn attempt(which: Int) -> Attempt { @progress.value.attempts.get(which) else Attempt {} }
 
@@ -41,8 +45,15 @@ pub fn first_unsolved(from: Int) -> Number {
   1
 }
 
-// A medal is settled at the first solution, and is kept whatever is done to the pots afterward.
 pub fn arrange(next: Trio, is_hint: Bool = false) {
+  @changes.record(@number, @pots, next)
+  save(next, is_hint)
+}
+
+pub fn step_back() { save(@changes.undo(@number, @pots) else return, false) }
+
+// A medal is settled at the first solution, and is kept whatever is done to the pots afterward.
+fn save(next: Trio, is_hint: Bool) {
   which = @number
   is_solved = @current.is_solved(Chart(next))
   @progress.change(it => {
@@ -53,4 +64,9 @@ pub fn arrange(next: Trio, is_hint: Bool = false) {
       saved.medal = if saved.was_hinted { :hinted } else { :unaided }
     }
   })
+}
+
+fn forget_changed() {
+  attempts = copy @progress.value.attempts
+  @changes.forget_changed(which => attempts.get(which)?.pots)
 }

@@ -16,7 +16,7 @@ export const challengeHint = click("[aria-label=Challenge] footer button:nth-chi
 export const challengeStartOver = click("[aria-label=Challenge] footer button:nth-child(2)")
 export const challengeBest = click(".best")
 export const hintOrNext = click("[aria-label=Puzzle] footer button")
-export const startOver = click("[aria-label='Start over']")
+export const startOver = click(".start-over")
 
 // These are the browser's doing. The steps after a stop go on while it lasts.
 export const outputStops = ms => ({ stopsFor: ms })

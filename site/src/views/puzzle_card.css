@@ -13,6 +13,7 @@ nav { display: grid; grid-template-columns: repeat(7, 1fr); gap: 6px }
 footer { display: flex; align-items: center; gap: 6px }
 .progress { flex: 1; font-size: 1rem; font-weight: 700 }
 .solved .progress { color: var(--gold) }
+.ways-back { display: grid; grid-template-columns: 1fr 1fr; gap: 6px }
 
 .marks { display: grid; grid-template-columns: repeat(auto-fill, minmax(5.6rem, 1fr)); gap: 6px; margin: 0; padding: 0; list-style: none }
 .mark { display: flex; justify-content: space-between; align-items: baseline; gap: 0; width: 100%; padding: 7px 6px; border: 1px dashed var(--mark); border-radius: 8px; white-space: nowrap }

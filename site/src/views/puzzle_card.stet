@@ -35,8 +35,12 @@ pub view PuzzleCard() {
         if game.is_solved { "Solved!" } else { "{@hits} of {@current.marks.size} marks hit" }
       </p>
       if game.is_solved { <NextButton/> } else { <HintButton/> }
-      <StartOverButton/>
     </footer>
+    // These have their own row, so that Undo stays under the pointer as a solution comes and goes.
+    <div class="ways-back">
+      <UndoButton/>
+      <StartOverButton/>
+    </div>
   </section>
 }
 
@@ -98,14 +102,15 @@ view HintButton() {
   </button>
 }
 
+view UndoButton() {
+  <button class="small undo" disabled={not puzzle_play.can_undo} on.click={game.step_back()}>
+    <Icon name={icons.undo_2}/>"Undo"
+  </button>
+}
+
 view StartOverButton() {
-  <button
-    class="ghost icon small"
-    aria-label="Start over"
-    data-tip="Start over"
-    on.click={game.try_answer(puzzle_play.current.opening())}
-  >
-    <Icon name={icons.rotate_ccw}/>
+  <button class="small start-over" on.click={game.try_answer(puzzle_play.current.opening())}>
+    <Icon name={icons.rotate_ccw}/>"Start over"
   </button>
 }
 
