@@ -49,7 +49,7 @@ for (const lag of [0, 200]) {
   const words = ["net", "tide", "lagoon", "boat", "shrimp", "lobster"]
   const changes = drawSteps(60, () => oneOf([
     [controls.later(below(3))], [controls.word(below(3), oneOf(words))], [controls.word(below(3), oneOf(words))],
-    [controls.challengeStartOver], [controls.challengeBest], Array(3).fill(controls.challengeHint),
+    [controls.startOver], [controls.challengeBest], Array(3).fill(controls.challengeHint),
   ]))
   const steps = [controls.challenges, controls.challenge(3), controls.tempo(300), controls.playOrPause, ...changes]
   const { beats, gaps } = await record("A challenge", steps, { lag })

@@ -61,6 +61,7 @@ claim never uses Storage.set except [
   puzzle_card.StartOverButton,
   challenge_card.BestButton,
   challenge_card.HintButton,
+  challenge_card.UndoButton,
   challenge_card.StartOverButton,
   collection.hear,
 ]

@@ -5,18 +5,21 @@ import storage
 import widgets/toasts
 import ./attempt { Attempt }
 import ./challenge_book { Number, last_number }
+import ./history { History }
 import ./trio { Trio }
 
 data Progress { attempts: Map<Int, Attempt> = Map() }
 Progress is Json
 
-live progress = storage.slot("challenges", Progress {})
+var changes = History()
+live progress = storage.slot("challenges", Progress {}, on.outside_change: forget_changed())
 
 pub live linked = challenge_book.read_number(router.query("challenge") else "")
 
 pub var number: Number = @linked else 1
 pub live current = challenge_book.numbered(@number)
 pub live standing = attempt.resume(@current, saved(@number))
+pub live can_undo = @changes.can_undo(@number, @standing.pots)
 
 // It's none until a pot has been changed in that challenge.
 pub fn saved(which: Number) -> Attempt? { @progress.value.attempts.get(which) }
@@ -34,14 +37,28 @@ pub fn lowest_without_gold() -> Number {
   1
 }
 
-// This goes by the newest save, since another tab may have just set a higher best.
 pub fn arrange(next: Trio, is_hint: Bool) {
   if next == @standing.pots { return }
+  @changes.record(@number, @standing.pots, next)
+  save(next, is_hint)
+}
+
+pub fn step_back() {
+  save(@changes.undo(@number, @standing.pots) else return, false)
+}
+
+// This goes by the newest save, since another tab may have just set a higher best.
+fn save(next: Trio, is_hint: Bool) {
   (which, challenge) = (@number, @current)
   @progress.change(it => {
     newest = attempt.resume(challenge, it.attempts.get(which))
     it.attempts[which] = newest.after(challenge, next, is_hint)
   })
+}
+
+fn forget_changed() {
+  attempts = copy @progress.value.attempts
+  @changes.forget_changed(which => attempts.get(which)?.pots)
 }
 
 // The address names a challenge only while that one is showing.

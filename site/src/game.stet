@@ -90,6 +90,6 @@ pub fn try_answer(next: Trio, is_hint: Bool = false) {
 }
 
 pub fn step_back() {
-  puzzle_play.step_back()
+  if @mode == :challenges { challenge_play.step_back() } else { puzzle_play.step_back() }
   if @is_solved { player.play_from_top() }
 }

@@ -1,7 +1,7 @@
 // Undo in puzzles and challenges.
 import test_tabs { BrowserTab, css, wait }
 import ./audio/speaker { Speaker }
-import ./listening { Ear, heard, open_puzzle, pots_in }
+import ./listening { Ear, enter, heard, open_challenge, open_puzzle, pots_in }
 
 with test_tabs, Speaker = Ear {}
 
@@ -17,6 +17,8 @@ fn undo_all(tab: BrowserTab) -> List<Text> {
 }
 
 fn is_erupting(tab: BrowserTab) -> Bool { tab.count(css(".geyser")) > 0 }
+
+fn score(tab: BrowserTab) -> Text { tab.texts(css(".score b")).join("") }
 
 fn reload_puzzle_3(tab: BrowserTab) {
   tab.reload()
@@ -95,4 +97,104 @@ test "a Start over in another tab that changes nothing leaves Undo on" {
   tab.click("Left pot earlier")
   other.click("Start over")
   expect undo_all(tab) == ["frog.2-eel.1-otter.1", "frog.1-eel.1-otter.1"]
+}
+
+test "Undo takes back a word and \"Your best\" in a challenge, and the best stays" {
+  tab = open_challenge(2)
+  for (pot, word) in [("Middle pot", "MACARONI"), ("Left pot", "TACO"), ("Right pot", "SOUP")] {
+    tab.type(pot, word)
+  }
+
+  expect score(tab) == "0"
+  expect tab.is_visible("These pots don't count: the three lengths must differ.")
+  tab.click("Undo")
+  expect pots_in(tab) == "taco.1-macaroni.1-butter.1" and score(tab) == "2"
+  expect tab.is_visible("These pots count, with a cycle of 24 beats.")
+  tab.click("Your best: 7")
+  expect pots_in(tab) == "tea.1-macaroni.1-butter.1" and score(tab) == "7"
+  expect undo_all(tab)
+    == ["taco.1-macaroni.1-butter.1", "tea.1-macaroni.1-butter.1", "tea.1-taco.1-butter.1"]
+  expect tab.is_visible("Your best: 7") and tab.texts(css(".cards .medals li")) == ["Bronze"]
+}
+
+test "par that Undo brings back erupts, plays from the top and is saved" {
+  tab = open_challenge(1)
+  tab.click("Right pot later")
+  tab.click("Pause")
+  tab.click("Right pot later")
+  tab.click(css("#beat-5"))
+  expect score(tab) == "1" and not is_erupting(tab)
+  tab.click("Undo")
+  wait(1s)
+  expect pots_in(tab) == "pot.1-peat.1-crater.2" and score(tab) == "6" and is_erupting(tab)
+  expect heard() == "OPA PPR OEC TAR+*"
+  tab.visit("/?challenge=1")
+  expect pots_in(tab) == "pot.1-peat.1-crater.2" and tab.is_disabled("Undo")
+}
+
+test "Undo takes back a challenge's hint, which still marks the medals that follow" {
+  tab = open_challenge(3)
+  tab.click("Hint")
+  expect undo_all(tab) == ["net.1-tide.1-lagoon.1"]
+  expect tab.texts(css(".cards .medals li")) == ["No medal"]
+  for (pot, word) in [("Left pot", "LOBSTER"), ("Middle pot", "LAGOON"), ("Right pot", "NET")] {
+    tab.type(pot, word)
+  }
+
+  tab.click("Middle pot earlier")
+  expect tab.texts(css(".cards .medals li")) == ["Bronze hinted", "Silver hinted"]
+}
+
+test "each puzzle and challenge has its own Undo, and so has free play" {
+  tab = open_challenge(3)
+  tab.type("Left pot", "LOBSTER")
+  enter(tab, "Challenge number", "2")
+  expect tab.is_disabled("Undo")
+  tab.click("Free play")
+  expect tab.is_disabled("Undo")
+  tab.click("Left pot later")
+  tab.click("Puzzles")
+  tab.click("Puzzle 3, not solved")
+  tab.type("Left pot", "SNAIL")
+  tab.click("Challenges")
+  enter(tab, "Challenge number", "3")
+  expect undo_all(tab) == ["net.1-tide.1-lagoon.1"]
+  tab.click("Puzzles")
+  expect pots_in(tab) == "snail.1-eel.1-otter.1" and undo_all(tab) == ["frog.1-eel.1-otter.1"]
+  tab.click("Free play")
+  expect pots_in(tab) == "warm.3-oasis.1-mud.1" and undo_all(tab) == ["warm.2-oasis.1-mud.1"]
+}
+
+test "another tab turns Undo off only in the challenge that it changes" {
+  (tab, other) = (open_challenge(3), open_challenge(2))
+  tab.type("Left pot", "LOBSTER")
+  other.type("Middle pot", "MACARONI")
+  expect not tab.is_disabled("Undo")
+  enter(other, "Challenge number", "3")
+  other.click("Middle pot later")
+  expect pots_in(tab) == "lobster.1-tide.2-lagoon.1" and tab.is_disabled("Undo")
+  other.click("Undo")
+  expect pots_in(tab) == "lobster.1-tide.1-lagoon.1" and tab.is_disabled("Undo")
+}
+
+test "Undo goes back through 120 changes" {
+  set_time_limit(2m)
+  tab = if each(true, false) { open_puzzle(3) } else { open_challenge(3) }
+  var earlier = List<Text>()
+  for change in 0..120 {
+    earlier.push(pots_in(tab))
+    tab.click(css(".control.seat-{change % 7 % 3} [aria-label$=later]"))
+  }
+
+  expect undo_all(tab) == earlier.reversed()
+}
+
+test "Undo works when nothing can be saved" {
+  tab = if each(true, false) { open_puzzle(3) } else { open_challenge(3) }
+  opening = pots_in(tab)
+  tab.set_storage_full(true)
+  tab.click("Left pot later")
+  moved = pots_in(tab)
+  tab.click("Start over")
+  expect moved != opening and undo_all(tab) == [moved, opening]
 }

@@ -13,7 +13,6 @@ export const puzzle = number => click(`.pip:nth-child(${number})`)
 export const challenges = click("[role=tab]:nth-child(3)")
 export const challenge = number => enter("[aria-label='Challenge number']", number)
 export const challengeHint = click("[aria-label=Challenge] footer button:nth-child(1)")
-export const challengeStartOver = click("[aria-label=Challenge] footer button:nth-child(2)")
 export const challengeBest = click(".best")
 export const hintOrNext = click("[aria-label=Puzzle] footer button")
 export const startOver = click(".start-over")

@@ -17,8 +17,7 @@ input { flex: 1; width: 0; min-height: 0; height: 1.75rem; font-size: 0.88rem }
 .solved .verdict { color: var(--gold); font-weight: 700 }
 
 .standing { display: flex; justify-content: space-between; align-items: baseline }
-footer { display: flex; gap: 6px }
-footer button { flex: auto; padding-inline: 8px }
+footer { display: grid; grid-template-columns: 1fr 1fr; gap: 6px }
 
 /* Under the pots, the score has to be near enough to watch while a pot is nudged. */
 @media (max-width: 1020px) {

@@ -48,13 +48,14 @@ pub view ChallengeCard() {
     </div>
     <footer>
       <HintButton/>
-      <StartOverButton/>
       <button
         class="small"
         on.click={sharing.share("challenge={challenge_play.number}", "this challenge")}
       >
         <Icon name={icons.link}/>"Share"
       </button>
+      <UndoButton/>
+      <StartOverButton/>
     </footer>
   </section>
 }
@@ -131,8 +132,14 @@ view HintButton() {
   </button>
 }
 
+view UndoButton() {
+  <button class="small undo" disabled={not challenge_play.can_undo} on.click={game.step_back()}>
+    <Icon name={icons.undo_2}/>"Undo"
+  </button>
+}
+
 view StartOverButton() {
-  <button class="small" on.click={game.try_answer(challenge_play.current.opening())}>
+  <button class="small start-over" on.click={game.try_answer(challenge_play.current.opening())}>
     <Icon name={icons.rotate_ccw}/>"Start over"
   </button>
 }
