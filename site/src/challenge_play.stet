@@ -37,9 +37,9 @@ pub fn lowest_without_gold() -> Number {
   1
 }
 
-pub fn arrange(next: Trio, is_hint: Bool) {
+pub fn arrange(next: Trio, is_hint: Bool, from: Trio?) {
   if next == @standing.pots { return }
-  @changes.record(@number, @standing.pots, next)
+  @changes.record(@number, @standing.pots, next, from: from)
   save(next, is_hint)
 }
 

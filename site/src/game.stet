@@ -65,7 +65,7 @@ pub fn open_challenge(number: challenge_book.Number) {
 pub fn set_word(from: Trio, seat: Seat, word: Word) {
   match @mode {
     :free => free_play.arrange(from.with_word(seat, word))
-    :puzzles | :challenges => try_answer(puzzle.move_word(from, seat, word))
+    :puzzles | :challenges => try_answer(puzzle.move_word(from, seat, word), from: from)
   }
 }
 
@@ -78,12 +78,12 @@ pub fn shift(seat: Seat, beats: i8) {
 }
 
 // The reward for solving a puzzle, or for reaching par, is to hear it from the top.
-pub fn try_answer(next: Trio, is_hint: Bool = false) {
+pub fn try_answer(next: Trio, is_hint: Bool = false, from: Trio? = none) {
   was_solved = @is_solved
   if @mode == :challenges {
-    challenge_play.arrange(next, is_hint)
+    challenge_play.arrange(next, is_hint, from)
   } else {
-    puzzle_play.arrange(next, is_hint: is_hint)
+    puzzle_play.arrange(next, is_hint, from)
   }
 
   if @is_solved and not was_solved { player.play_from_top() }

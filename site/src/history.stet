@@ -16,9 +16,13 @@ pub fn History.can_undo(self, which: Int, pots: Trio) -> Bool {
   not @earlier(which, pots).is_empty()
 }
 
-pub fn History.record(edit self, which: Int, pots: Trio, next: Trio) {
-  if next == pots { return }
-  @trails[which] = @earlier(which, pots) + [pots, next]
+// A run of keys makes each word's pots `from` those that it found. Its last word was then only
+// passed, so this change takes the place of that one.
+pub fn History.record(edit self, which: Int, pots: Trio, next: Trio, from: Trio? = none) {
+  var trail = @earlier(which, pots)
+  if from is none or trail.last() != from { trail.push(pots) }
+  if trail.last() != next { trail.push(next) }
+  @trails[which] = trail
 }
 
 // Returns the pots to put back, if there's a change to take back.

@@ -47,3 +47,19 @@ test "only a number whose saved pots have changed is forgotten" {
   history.forget_changed(which => if which == 3 { first } else { second })
   expect not history.can_undo(3, third) and history.can_undo(4, second)
 }
+
+test "a run of keys is one change, or none if it comes back to the pots that it found" {
+  var history = two_trails()
+  history.record(3, third, first, from: third)
+  history.record(3, first, second, from: third)
+  var stopped = copy history
+  expect stopped.undo(3, second) == third
+  history.record(3, second, third, from: third)
+  expect history.undo(3, third) == second
+}
+
+test "a run of keys doesn't replace a change that began from other pots" {
+  var history = two_trails()
+  history.record(3, third, second, from: first)
+  expect history.undo(3, second) == third
+}

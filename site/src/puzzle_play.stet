@@ -45,8 +45,8 @@ pub fn first_unsolved(from: Int) -> Number {
   1
 }
 
-pub fn arrange(next: Trio, is_hint: Bool = false) {
-  @changes.record(@number, @pots, next)
+pub fn arrange(next: Trio, is_hint: Bool, from: Trio?) {
+  @changes.record(@number, @pots, next, from: from)
   save(next, is_hint)
 }
 

@@ -198,3 +198,42 @@ test "Undo works when nothing can be saved" {
   tab.click("Start over")
   expect moved != opening and undo_all(tab) == [moved, opening]
 }
+
+test "each run of keys is one change, so Undo never stops on a word that was only passed" {
+  (tab, expected) = if each(true, false) {
+    (open_puzzle(3), "frog.1-ripple.1-otter.2 frog.1-eel.1-otter.2 frog.1-eel.1-otter.1")
+  } else {
+    (open_challenge(3), "net.1-lobster.1-lagoon.2 net.1-tide.1-lagoon.2 net.1-tide.1-lagoon.1")
+  }
+
+  tab.click("Right pot later")
+  for run in ["down down down down", "up up up"] {
+    tab.focus("Middle pot")
+    for key in "{run} tab".words() { tab.press(key) }
+  }
+
+  expect undo_all(tab).join(" ") == expected
+}
+
+test "a run of keys that ends where it began isn't a change" {
+  tab = if each(true, false) { open_puzzle(3) } else { open_challenge(3) }
+  opening = pots_in(tab)
+  tab.click("Right pot later")
+  tab.focus("Middle pot")
+  for key in "down down up up tab".words() { tab.press(key) }
+  expect undo_all(tab) == [opening]
+}
+
+test "two picks with the mouse on one chooser are two changes" {
+  tab = open_puzzle(3)
+  for word in ["SNAIL", "RIPPLE"] { tab.type("Left pot", word) }
+  expect undo_all(tab) == ["snail.1-eel.1-otter.1", "frog.1-eel.1-otter.1"]
+}
+
+test "Undo of a run of keys stops at what another tab did meanwhile" {
+  (tab, other) = (open_puzzle(3), open_puzzle(3))
+  tab.press_in("Middle pot", "end")
+  other.click("Left pot later")
+  for _ in 0..2 { tab.press("up") }
+  expect undo_all(tab) == ["frog.2-ripple.1-otter.1"]
+}
