@@ -121,7 +121,7 @@ test "medals that follow a hint are marked for good, and an earlier one stays un
   expect card(tab) == "11, best 11, {medals}"
 }
 
-test "the keys pass words without a trace on the pots, and the tray says which pot has each" {
+test "the keys pass words without a trace on the pots, and the tray gives each one's length and pot" {
   tab = open_challenge(3)
   tab.focus("Left pot")
   while tab.value("Left pot") != "lobster" { tab.press("down") }
@@ -129,8 +129,10 @@ test "the keys pass words without a trace on the pots, and the tray says which p
   expect pots_in(tab) == "lobster.1-tide.1-lagoon.1" and text_of(tab, ".score b") == "7"
   expect text_of(tab, ".verdict")
     == "These pots don't count: the cycle of 84 beats is over the limit."
-  expect text_of(tab, ".tray li")
-    == "NET, TIDE middle pot, LAGOON right pot, BOAT, SHRIMP, LOBSTER left pot"
+  expect tab.texts(css(".tray li")) == [
+    "NET 3 letters", "TIDE 4 letters middle pot", "LAGOON 6 letters right pot", "BOAT 4 letters",
+    "SHRIMP 6 letters", "LOBSTER 7 letters left pot",
+  ]
 }
 
 test "pots that the keys only pass set a best" {

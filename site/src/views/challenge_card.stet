@@ -24,7 +24,7 @@ pub view ChallengeCard() {
     <p class="muted">
       "Pick three of these with different lengths, and move their starting beats to score all you can."
     </p>
-    <Tray words={game.tray} pots={game.pots}/>
+    <Tray words={game.tray} pots={game.pots} shows_lengths={true}/>
     <div class="figures">
       <p class="score" role="status">
         <b>"{@score}"</b>if @score == 1 { " word a cycle" } else { " words a cycle" }

@@ -4,14 +4,15 @@ import ../trio { Trio, Word }
 
 const places: List<Text> = ["left pot", "middle pot", "right pot"]
 
-pub view Tray(words: [Word], pots: Trio) {
-  <ul class="tray" aria-label="Tray">
+pub view Tray(words: [Word], pots: Trio, shows_lengths: Bool = false) {
+  <ul class="tray" class.with-lengths={shows_lengths} aria-label="Tray">
     for word in words {
-      if trio.seats.first_where(seat => pots.pots[seat].word == word) is some(seat) {
-        <li class="taken seat-{seat}"><b>{capitals(word)}</b>" "<small>{places[seat]}</small></li>
-      } else {
-        <li><b>{capitals(word)}</b></li>
-      }
+      holder = trio.seats.first_where(seat => pots.pots[seat].word == word)
+      <li class={if holder is some(seat) { "taken seat-{seat}" }}>
+        <b>{capitals(word)}</b>
+        if shows_lengths { " "<small class="length">"{word.size} letters"</small> }
+        if holder is some(seat) { " "<small>{places[seat]}</small> }
+      </li>
     }
   </ul>
 }
