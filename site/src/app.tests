@@ -44,10 +44,27 @@ test "a challenge, its medals and their list fit a small phone" {
   expect not tab.overflows_horizontally(css("dialog, .begun"))
 }
 
-test "the help explains challenges" {
+test "Undo and Start over are in words on a small phone, and stay put as a solution comes" {
+  tab = open_tab("/")
+  tab.resize(340, 700)
+  tab.click(each("Puzzles", "Challenges"))
+  var drops = List<F64>()
+  for geysers in [0, 2] {
+    expect tab.count(css(".geyser")) == geysers
+    expect tab.texts(css(".undo, .start-over")) == ["Undo", "Start over"]
+    expect not tab.overflows_horizontally(css("html, .cards .panel[tabindex], .undo, .start-over"))
+    drops.push(tab.bounding_box("Undo").y - tab.bounding_box(css("#stage")).y)
+    tab.click("Right pot later")
+  }
+
+  expect drops[0] == drops[1]
+}
+
+test "the help explains challenges and Undo" {
   tab = open_tab("/")
   tab.click("How to play")
   expect tab.has_text(css("dialog"), "Par is the most that such pots can score.")
+  expect tab.has_text(css("dialog"), "Undo takes back your last change to the pots")
 }
 
 test "random clicking and typing breaks nothing" {

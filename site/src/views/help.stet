@@ -40,6 +40,12 @@ pub view Help() {
         "Par is the most that such pots can score. Half of it earns bronze, three quarters silver, and par itself gold. "
         "Three hints reach par, but medals that come by or after a hint are marked as hinted for good."
       </p>
+      <p>
+        <b>"Undo "</b>
+        "takes back your last change to the pots, and pressing it again goes further back. "
+        "Each puzzle and challenge remembers its own changes until you reload. "
+        "Your best and your medals stay, and a hint that's taken back still counts as used."
+      </p>
       <p>"Click any beat of the chart to hear it. There, the arrow keys step and Space plays."</p>
       <shortcuts.Sheet commands={keys.commands}/>
       <footer><button on.click={@is_open = false}>"Close"</button></footer>
