@@ -18,7 +18,7 @@ const solve = [controls.startOver, ...Array(3).fill(controls.hintOrNext)]
 
 // Changing a pot never cuts off, doubles, skips or delays a beat.
 for (const lag of [0, 200, 500]) {
-  const changes = drawSteps(100, () => below(8) === 0 ? solve : changeAPot())
+  const changes = drawSteps(100, () => below(8) === 0 ? solve : below(5) === 0 ? [controls.undo] : changeAPot())
   const steps = [...openPuzzle, controls.tempo(300), controls.playOrPause, ...changes]
   const { beats, gaps } = await record("Changing pots", steps, { lag })
   assert(gaps.length > 60 && beats.includes("!"), `With ${lag} ms of lag, too little was heard: ${beats}`)
@@ -49,7 +49,7 @@ for (const lag of [0, 200]) {
   const words = ["net", "tide", "lagoon", "boat", "shrimp", "lobster"]
   const changes = drawSteps(60, () => oneOf([
     [controls.later(below(3))], [controls.word(below(3), oneOf(words))], [controls.word(below(3), oneOf(words))],
-    [controls.startOver], [controls.challengeBest], Array(3).fill(controls.challengeHint),
+    [controls.startOver], [controls.challengeBest], [controls.undo], Array(3).fill(controls.challengeHint),
   ]))
   const steps = [controls.challenges, controls.challenge(3), controls.tempo(300), controls.playOrPause, ...changes]
   const { beats, gaps } = await record("A challenge", steps, { lag })

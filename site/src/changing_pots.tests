@@ -210,6 +210,19 @@ test "putting back a best that's at par plays from the top, and cuts off nothing
   expect_steady(400ms)
 }
 
+test "Undo to a solution goes to the top on the first beat that can still change" {
+  (warning, expected) = each((200ms, "PPR OER PPR OEC TAR+*"), (10ms, "PPR OER TAA PPR OEC"))
+  tab = open_tab("/?challenge=1")
+  tab.click("Right pot later")
+  while recording().is_empty() { wait(10ms) }
+  tab.click("Start over")
+  wait(2 * 400ms - warning)
+  tab.click("Undo")
+  wait(warning + 2 * 400ms)
+  expect heard() == expected
+  expect_steady(400ms)
+}
+
 test "a change from another tab spares a beat too" {
   (tab, other) = (open_tab("/"), open_tab("/"))
   start_playing(tab)
@@ -222,7 +235,7 @@ test "a change from another tab spares a beat too" {
   expect_steady(400ms)
 }
 
-type Change = arrow(Seat) | word(Seat, Text) | suggested | taken_back
+type Change = arrow(Seat) | word(Seat, Text) | suggested | taken_back | undone
 
 // Puzzle 3 and challenge 3 have these in their trays.
 fn words_for(mode: Mode) -> List<Text> {
@@ -235,11 +248,12 @@ fn words_for(mode: Mode) -> List<Text> {
 
 fn draw_change(edit rng: random.Rng, mode: Mode) -> Change {
   seat = trio.seats[rng.below(3)]
-  match rng.below(6) {
+  match rng.below(7) {
     0 | 1 => :arrow(seat)
     2 | 3 => :word(seat, words_for(mode)[rng.below(4)])
     4 => :suggested
-    else => :taken_back
+    5 => :taken_back
+    else => :undone
   }
 }
 
@@ -258,6 +272,7 @@ fn make(tab: BrowserTab, change: Change, has_tray: Bool) {
     }
     :suggested => click_if_offered(tab, if has_tray { "Hint" } else { "Surprise me" })
     :taken_back => if has_tray { tab.click("Start over") } else { click_if_offered(tab, "Undo") }
+    :undone => click_if_offered(tab, "Undo")
   }
 }
 

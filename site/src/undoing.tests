@@ -1,7 +1,9 @@
 // Undo in puzzles and challenges.
-import test_tabs { BrowserTab, css, wait }
+import random
+import test_tabs { BrowserTab, css, open_tab, wait }
 import ./audio/speaker { Speaker }
 import ./listening { Ear, enter, heard, open_challenge, open_puzzle, pots_in }
+import ./views/pot_controls
 
 with test_tabs, Speaker = Ear {}
 
@@ -236,4 +238,89 @@ test "Undo of a run of keys stops at what another tab did meanwhile" {
   other.click("Left pot later")
   for _ in 0..2 { tab.press("up") }
   expect undo_all(tab) == ["frog.2-ripple.1-otter.1"]
+}
+
+test "Undo plays a solution from the top even when it replaces another" {
+  tab = open_tab("/?challenge=3")
+  for (pot, word) in [("Left pot", "LOBSTER"), ("Middle pot", "LAGOON"), ("Right pot", "NET")] {
+    tab.type(pot, word)
+  }
+
+  // Seven letters share no factor with six or three, so any start of LOBSTER is as good.
+  for move in ["Middle pot earlier", "Middle pot earlier", "Pause", "Left pot later"] {
+    tab.click(move)
+  }
+
+  tab.click(css("#beat-5"))
+  expect score(tab) == "12" and tab.is_visible("Play")
+  tab.click("Undo")
+  expect score(tab) == "12" and tab.is_visible("Pause") and tab.is_visible("Beat 1 of 42")
+}
+
+// Places 0 and 1 are puzzles 2 and 3, and places 2 and 3 are the challenges with those numbers.
+fn go_to(tab: BrowserTab, place: Int) {
+  tab.click(if place < 2 { "Puzzles" } else { "Challenges" })
+  number = 2 + place % 2
+  if place < 2 {
+    tab.click(css(".pip", text: "{number}"))
+  } else {
+    enter(tab, "Challenge number", "{number}")
+  }
+}
+
+fn change_at_random(tab: BrowserTab, edit rng: random.Rng) {
+  (chooser, tray) = (pot_controls.names[rng.below(3)], tab.texts(css(".tray b")))
+  match rng.below(6) {
+    0 => tab.click("{chooser} earlier")
+    1 | 2 => tab.type(chooser, tray[rng.below(tray.size)])
+    3 => {
+      tab.focus(chooser)
+      for _ in 0..=rng.below(4) { tab.press(["up", "down", "home", "end"][rng.below(4)]) }
+      tab.press("tab")
+    }
+    else => {
+      offered = tab.texts(css(".cards button:enabled"))
+        .filter(label => label is "Hint" | "Start over" or label.starts_with("Your best"))
+      tab.click(offered[rng.below(offered.size)])
+    }
+  }
+}
+
+test "random play in two tabs has the pots and the Undo that a plain model does" {
+  set_time_limit(2m)
+  var rng = random.new(each(0..4))
+  tabs = [open_tab("/"), open_tab("/")]
+  var pots: List<Text> = [
+    "tea.1-butter.1-loaf.1", "frog.1-eel.1-otter.1", "tea.1-taco.1-butter.1",
+    "net.1-tide.1-lagoon.1",
+  ]
+
+  // Each tab has a stack of earlier pots for each place.
+  var stacks = List.filled(2, List.filled(4, List<Text>()))
+  for _ in 0..14 {
+    (who, place) = (rng.below(2), rng.below(4))
+    tab = tabs[who]
+    if rng.below(10) == 0 {
+      tab.reload()
+      for edit stack in stacks[who] { stack.clear() }
+    }
+
+    go_to(tab, place)
+    for _ in 0..=rng.below(5) {
+      before = copy pots[place]
+      expect pots_in(tab) == before and tab.is_disabled("Undo") == stacks[who][place].is_empty()
+      if rng.below(5) < 2 and stacks[who][place].pop() is some(earlier) {
+        tab.click("Undo")
+        expect pots_in(tab) == earlier
+      } else {
+        change_at_random(tab, edit rng)
+        if pots_in(tab) != before { stacks[who][place].push(before) }
+      }
+
+      pots[place] = pots_in(tab)
+      if pots[place] != before { stacks[1 - who][place].clear() }
+    }
+  }
+
+  expect tabs[0].stored(:local, "pots") is none and tabs[0].stored(:local, "best") is none
 }

@@ -15,6 +15,7 @@ export const challenge = number => enter("[aria-label='Challenge number']", numb
 export const challengeHint = click("[aria-label=Challenge] footer button:nth-child(1)")
 export const challengeBest = click(".best")
 export const hintOrNext = click("[aria-label=Puzzle] footer button")
+export const undo = click(".undo")
 export const startOver = click(".start-over")
 
 // These are the browser's doing. The steps after a stop go on while it lasts.
