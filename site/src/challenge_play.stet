@@ -4,6 +4,7 @@ import router
 import storage
 import widgets/toasts
 import ./attempt { Attempt }
+import ./challenge { Challenge }
 import ./challenge_book { Number, last_number }
 import ./history { History }
 import ./trio { Trio }
@@ -50,10 +51,17 @@ pub fn step_back() {
 // This goes by the newest save, since another tab may have just set a higher best.
 fn save(next: Trio, is_hint: Bool) {
   (which, challenge) = (@number, @current)
-  @progress.change(it => {
-    newest = attempt.resume(challenge, it.attempts.get(which))
-    it.attempts[which] = newest.after(challenge, next, is_hint)
-  })
+  @progress.change(it => it.put(which, challenge, next, is_hint))
+}
+
+fn Progress.put(edit self, which: Int, challenge: Challenge, next: Trio, is_hint: Bool) {
+  claim @attempts.get(which)?.pots == next
+  claim every other: Int {
+    other == which or @attempts.get(other) == (old @attempts).get(other)
+  }
+
+  newest = attempt.resume(challenge, @attempts.get(which))
+  @attempts[which] = newest.after(challenge, next, is_hint)
 }
 
 fn forget_changed() {

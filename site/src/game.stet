@@ -90,6 +90,9 @@ pub fn try_answer(next: Trio, is_hint: Bool = false, from: Trio? = none) {
 }
 
 pub fn step_back() {
+  // It saves only as a puzzle or a challenge does, and never as free play.
+  claim never uses Storage.set except [puzzle_play.save, challenge_play.save]
+
   if @mode == :challenges { challenge_play.step_back() } else { puzzle_play.step_back() }
   if @is_solved { player.play_from_top() }
 }

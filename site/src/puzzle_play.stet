@@ -52,18 +52,25 @@ pub fn arrange(next: Trio, is_hint: Bool, from: Trio?) {
 
 pub fn step_back() { save(@changes.undo(@number, @pots) else return, false) }
 
-// A medal is settled at the first solution, and is kept whatever is done to the pots afterward.
 fn save(next: Trio, is_hint: Bool) {
   which = @number
   is_solved = @current.is_solved(Chart(next))
-  @progress.change(it => {
-    edit saved = it.attempts.get_or_insert(which, Attempt {})
-    saved.pots = next
-    saved.was_hinted = saved.was_hinted or is_hint
-    if is_solved and saved.medal == :unsolved {
-      saved.medal = if saved.was_hinted { :hinted } else { :unaided }
-    }
-  })
+  @progress.change(it => it.put(which, next, is_hint, is_solved))
+}
+
+// A medal is settled at the first solution, and is kept whatever is done to the pots afterward.
+fn Progress.put(edit self, which: Int, next: Trio, is_hint: Bool, is_solved: Bool) {
+  claim @attempts.get(which)?.pots == next
+  claim every other: Int {
+    other == which or @attempts.get(other) == (old @attempts).get(other)
+  }
+
+  edit saved = @attempts.get_or_insert(which, Attempt {})
+  saved.pots = next
+  saved.was_hinted = saved.was_hinted or is_hint
+  if is_solved and saved.medal == :unsolved {
+    saved.medal = if saved.was_hinted { :hinted } else { :unaided }
+  }
 }
 
 fn forget_changed() {
