@@ -39,14 +39,20 @@ pub fn lowest_without_gold() -> Number {
 }
 
 pub fn arrange(next: Trio, is_hint: Bool, from: Trio?) {
+  catch_up()
   if next == @standing.pots { return }
   @changes.record(@number, @standing.pots, next, from: from)
   save(next, is_hint)
 }
 
 pub fn step_back() {
+  catch_up()
   save(@changes.undo(@number, @standing.pots) else return, false)
 }
+
+// Saving would take in another tab's save that isn't yet heard of, with the history a step ahead of
+// the saved pots. That would look like a change to this one, so it's taken in first.
+fn catch_up() { @progress.read_again() }
 
 // This goes by the newest save, since another tab may have just set a higher best.
 fn save(next: Trio, is_hint: Bool) {

@@ -46,11 +46,19 @@ pub fn first_unsolved(from: Int) -> Number {
 }
 
 pub fn arrange(next: Trio, is_hint: Bool, from: Trio?) {
+  catch_up()
   @changes.record(@number, @pots, next, from: from)
   save(next, is_hint)
 }
 
-pub fn step_back() { save(@changes.undo(@number, @pots) else return, false) }
+pub fn step_back() {
+  catch_up()
+  save(@changes.undo(@number, @pots) else return, false)
+}
+
+// Saving would take in another tab's save that isn't yet heard of, with the history a step ahead of
+// the saved pots. That would look like a change to this one, so it's taken in first.
+fn catch_up() { @progress.read_again() }
 
 fn save(next: Trio, is_hint: Bool) {
   which = @number
