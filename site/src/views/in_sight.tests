@@ -1,6 +1,6 @@
 import test_tabs { BrowserTab, css, open_tab, wait }
 import ../audio/speaker { Speaker }
-import ../listening { Ear }
+import ../listening { Ear, pots_in }
 
 with test_tabs, Speaker = Ear {}
 
@@ -92,4 +92,49 @@ test "play doesn't scroll a phone" {
   tab.click("Play")
   wait(6s)
   expect top_of(tab, ".basin") == pots_top
+}
+
+// Clicks whatever is under the pointer by now.
+fn click_in_place(tab: BrowserTab) {
+  tab.pointer_down()
+  tab.pointer_up()
+}
+
+test "a pointer that rests on Undo during play doesn't end up on Hint" {
+  set_time_limit(2m)
+  tab = open_tab("/?challenge=3")
+  tab.resize(1366, 730)
+  tab.type("Left pot", "LOBSTER")
+  tab.click("Play")
+  tab.scroll_by(css(".basin"), 0.0, 120.0)
+  tab.hover("Undo")
+  pots_top = top_of(tab, ".basin")
+  wait(5s)
+  expect top_of(tab, ".basin") == pots_top
+  click_in_place(tab)
+  expect pots_in(tab) == "net.1-tide.1-lagoon.1"
+
+  for (chooser, word) in [("Left pot", "LOBSTER"), ("Middle pot", "LAGOON"), ("Right pot", "NET")] {
+    tab.type(chooser, word)
+  }
+
+  for _ in 0..2 { tab.click("Right pot later") }
+  expect pots_in(tab) == "lobster.1-lagoon.1-net.3" and tab.texts(css(".score b")) == ["12"]
+  expect tab.texts(css(".medals")) == ["Bronze Silver Gold"]
+}
+
+test "reaching par leaves an arrow under the pointer, until the pointer moves to the sky" {
+  set_time_limit(2m)
+  tab = open_tab("/?challenge=1")
+  tab.resize(1366, 657)
+  tab.hover("Right pot later")
+  for _ in 0..2 {
+    click_in_place(tab)
+    wait(600ms)
+  }
+
+  expect pots_in(tab) == "pot.1-peat.1-crater.3" and tab.value("Tempo") == "150"
+  expect not is_lit_in_sight(tab, height: 657.0)
+  tab.hover(css(".basin"))
+  expect test_tabs.becomes_true(5s, () => is_lit_in_sight(tab, height: 657.0))
 }
