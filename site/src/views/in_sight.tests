@@ -138,3 +138,55 @@ test "reaching par leaves an arrow under the pointer, until the pointer moves to
   tab.hover(css(".basin"))
   expect test_tabs.becomes_true(5s, () => is_lit_in_sight(tab, height: 657.0))
 }
+
+// At the top of the page play would scroll down, and from further down it would scroll up.
+test "play doesn't scroll the page while the pointer is on any control, whether it's on or off" {
+  set_time_limit(5m)
+  tab = open_tab("/?pots=hot.1-lava.1-steam.1")
+  tab.resize(1366, 657)
+  tab.type("Tempo", "300")
+  tab.click(each("Free play", "Puzzles", "Challenges"))
+  tab.scroll_by(css(".basin"), 0.0, each(-120.0, 120.0))
+  tab.hover("Play")
+  page = tab.bounding_box(css(".page"))
+  click_in_place(tab)
+  wait(5s)
+
+  middles = tab.bounding_boxes(css("button, select, input"))
+    .map(box => (box.x + box.width / 2.0, box.y + box.height / 2.0))
+    .filter(((_, y)) => 0.0 < y < 657.0)
+  expect middles.size >= 17
+  for (x, y) in middles {
+    tab.point_at(css(".page"), x - page.x, y - page.y)
+    wait(250ms)
+    expect top_of(tab, ".page") == page.y
+  }
+
+  tab.hover(css(".basin"))
+  wait(250ms)
+  expect top_of(tab, ".page") != page.y and is_lit_in_sight(tab, height: 657.0)
+}
+
+test "the chart follows each beat in its own box while the pointer holds the page still" {
+  set_time_limit(5m)
+  tab = open_longest(1366, 657)
+  tab.type("Tempo", "300")
+  tab.click(css("#beat-265"))
+  tab.scroll_by(css(".basin"), 0.0, -500.0)
+  tab.scroll_by(css("#beats"), 0.0, -2000.0)
+  wait(5s)
+  tab.click("Play")
+  for _ in 0..20 {
+    wait(200ms)
+    expect is_lit_in_sight(tab, height: 1000.0) and top_of(tab, ".page") == 0.0
+  }
+
+  expect tab.texts(css(".counter")) == ["Beat 5 of 280"]
+}
+
+test "a finger that has tapped a control doesn't hold the page still" {
+  tab = open_longest(1366, 657)
+  tab.tap("Play")
+  wait(1s)
+  expect is_lit_in_sight(tab, height: 657.0)
+}
