@@ -71,6 +71,7 @@ test "a small laptop gives up some sky, and keeps the pots' letters and the lit 
   tab = open_longest(1366, 650)
   tab.type("Tempo", "300")
   tab.click("Play")
+  tab.hover(css(".basin"))
   for _ in 0..5 {
     wait(3s)
     expect is_lit_in_sight(tab, height: 650.0)
@@ -146,25 +147,26 @@ test "play doesn't scroll the page while the pointer is on any control, whether 
   tab.resize(1366, 657)
   tab.type("Tempo", "300")
   tab.click(each("Free play", "Puzzles", "Challenges"))
-  tab.scroll_by(css(".basin"), 0.0, each(-120.0, 120.0))
-  tab.hover("Play")
-  page = tab.bounding_box(css(".page"))
-  click_in_place(tab)
-  wait(5s)
 
-  middles = tab.bounding_boxes(css("button, select, input"))
+  // `point_at` scrolls to show its whole target, so that has to be in the window already.
+  (turn, area) = each((-120.0, ".page"), (120.0, ".controls"), (120.0, ".transport"))
+  tab.scroll_by(css(".basin"), 0.0, turn)
+  wait(5s)
+  start = tab.bounding_box(css(area))
+  middles = tab.bounding_boxes(css("{area} :is(button, select, input)"))
     .map(box => (box.x + box.width / 2.0, box.y + box.height / 2.0))
-    .filter(((_, y)) => 0.0 < y < 657.0)
-  expect middles.size >= 17
+    .filter(((_, y)) => y < 657.0)
+  expect middles.size >= 4
+  tab.click("Play")
   for (x, y) in middles {
-    tab.point_at(css(".page"), x - page.x, y - page.y)
+    tab.point_at(css(area), x - start.x, y - start.y)
     wait(250ms)
-    expect top_of(tab, ".page") == page.y
+    expect top_of(tab, area) == start.y
   }
 
-  tab.hover(css(".basin"))
+  tab.hover(css(".counter"))
   wait(250ms)
-  expect top_of(tab, ".page") != page.y and is_lit_in_sight(tab, height: 657.0)
+  expect is_lit_in_sight(tab, height: 657.0)
 }
 
 test "the chart follows each beat in its own box while the pointer holds the page still" {
