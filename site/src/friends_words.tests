@@ -224,3 +224,40 @@ test "the note about a friend's words moves no button as it goes" {
   enter(tab, "Right pot", "thunder")
   expect card(tab) == "28, best 28" and tab.bounding_box("Undo") == before
 }
+
+const back = "Back to your pots"
+
+// The player's own pots are ZED 2, OASIS 1, MUD 1.
+fn nudge_a_friends_pots() -> BrowserTab {
+  tab = open_tab("/")
+  enter(tab, "Left pot", "zed")
+  expect pots_in(tab) == "zed.2-oasis.1-mud.1" and not tab.is_visible(back)
+  tab.visit("/?pots=hot.1-lava.1-steam.1")
+  tab.click("Left pot later")
+  tab.reload()
+  expect pots_in(tab) == "hot.2-lava.1-steam.1"
+  tab
+}
+
+test "the player can go back to their pots after a reload, and Undo takes that back" {
+  tab = nudge_a_friends_pots()
+  tab.click(back)
+  expect pots_in(tab) == "zed.2-oasis.1-mud.1" and card(tab) == "2, best 12"
+  expect not tab.is_visible(back) and tab.count(css(".friends")) == 0
+  tab.click("Undo")
+  expect pots_in(tab) == "hot.2-lava.1-steam.1" and tab.is_visible(back)
+  expect tab.texts(css(".friends b")) == ["HOT", "LAVA", "STEAM"]
+}
+
+test "the player can go back to their pots after a second link, on a small phone too" {
+  tab = nudge_a_friends_pots()
+  tab.visit("/?pots=broth.1-sequoia.1-drumbeat.1")
+  enter(tab, "Left pot", "salt")
+  tab.reload()
+  tab.resize(340, 700)
+  expect not tab.overflows_horizontally(css("html, [aria-label=Score]"))
+  tab.click(back)
+  expect pots_in(tab) == "zed.2-oasis.1-mud.1"
+  tab.reload()
+  expect pots_in(tab) == "zed.2-oasis.1-mud.1" and card(tab) == "2, best 12"
+}
