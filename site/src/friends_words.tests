@@ -13,6 +13,8 @@ import ./views/pot_controls
 
 with test_tabs, Speaker = Ear {}
 
+const back = "Back to your pots"
+
 // The score, the best, and the words that the card calls a friend's.
 fn card(tab: BrowserTab) -> Text {
   score = tab.texts(css(".score b"))[0]
@@ -70,7 +72,24 @@ test "putting the best back makes all three words the player's own" {
 // A plain model of the rules in README.md. A pot's entry in `friends` is the friend's word there.
 data Scene { pots: Trio, friends: [Word?; 3] = [none; 3] }
 
-data Model { shown: Scene, saved: Scene, best: Trio, earlier: List<Scene> = [] }
+fn Scene.is_own(self) -> Bool { @friends.all(word => word is none) }
+
+data Model {
+  shown: Scene,
+  saved: Scene,
+  best: Trio,
+  earlier: List<Scene> = [],
+  older_saves: List<Scene> = [],
+}
+
+fn Model.save(edit self, scene: Scene) {
+  @older_saves.push(@saved)
+  @saved = scene
+}
+
+fn Model.last_own(self) -> Trio {
+  (@older_saves + [@saved]).last_where(scene => scene.is_own())?.pots else panic("none were saved")
+}
 
 fn Model.open(edit self, pots: Trio) {
   @shown = Scene { pots }
@@ -93,14 +112,14 @@ fn Model.change(edit self, pots: Trio, makes_own: Bool = false) {
   if @shown != @saved { @earlier.push(@saved) }
   @earlier.push(@shown)
   @shown = next
-  @saved = next
-  is_own = next.friends.all(word => word is none)
-  if is_own and Chart(pots).score() > Chart(@best).score() { @best = pots }
+  @save(next)
+  if next.is_own() and Chart(pots).score() > Chart(@best).score() { @best = pots }
 }
 
 fn Model.undo(edit self) {
   if @shown == @saved {
-    @saved = @earlier.pop() else panic("there's nothing to undo")
+    scene = @earlier.pop() else panic("there's nothing to undo")
+    @save(scene)
   }
 
   @shown = @saved
@@ -118,7 +137,7 @@ fn shown_pots(tab: BrowserTab) -> Trio {
   link.decode(pots_in(tab)) else panic("the controls can't be read")
 }
 
-test "whatever is done, the best is the highest score from three of the player's own words" {
+test "whatever is done, the best is from the player's own words, and their pots come back" {
   set_time_limit(3m)
   var rng = random.new(each(0..8))
 
@@ -129,10 +148,10 @@ test "whatever is done, the best is the highest score from three of the player's
   tab.store(:local, "best", json.encode(best))
   tab.visit("/")
   var model = Model { shown: Scene { pots: mine }, saved: Scene { pots: mine }, best }
-  for _ in 0..40 {
+  for _ in 0..44 {
     seat = trio.seats[rng.below(3)]
     drawn = shelves.map(shelf => shelf[rng.below(shelf.size)])
-    match rng.below(20) {
+    match rng.below(22) {
       0..=3 => {
         pots = Trio(drawn[0], drawn[1], drawn[2])
         tab.visit("/?pots={link.encode(pots)}")
@@ -158,6 +177,10 @@ test "whatever is done, the best is the highest score from three of the player's
         tab.click(css(".tallies button"))
         model.change(model.best, makes_own: true)
       }
+      19 | 20 => if not model.shown.is_own() {
+        tab.click(back)
+        model.change(model.last_own(), makes_own: true)
+      }
       else => {
         tab.click("Surprise me")
         model.change(shown_pots(tab), makes_own: true)
@@ -167,7 +190,12 @@ test "whatever is done, the best is the highest score from three of the player's
     expect tab.stored(:local, "best") == json.encode(model.best)
     expect shown_pots(tab) == model.shown.pots and card(tab) == model.card()
     expect tab.is_enabled("Undo") == (model.shown != model.saved or not model.earlier.is_empty())
+    expect tab.is_visible(back) != model.shown.is_own()
   }
+
+  other = open_tab("/?pots=hot.1-lava.1-steam.1")
+  other.click(back)
+  expect shown_pots(other) == model.last_own()
 }
 
 test "putting the best back makes a friend's words the player's own, even if they're the same" {
@@ -225,8 +253,6 @@ test "the note about a friend's words moves no button as it goes" {
   expect card(tab) == "28, best 28" and tab.bounding_box("Undo") == before
 }
 
-const back = "Back to your pots"
-
 // The player's own pots are ZED 2, OASIS 1, MUD 1.
 fn nudge_a_friends_pots() -> BrowserTab {
   tab = open_tab("/")
@@ -260,4 +286,56 @@ test "the player can go back to their pots after a second link, on a small phone
   expect pots_in(tab) == "zed.2-oasis.1-mud.1"
   tab.reload()
   expect pots_in(tab) == "zed.2-oasis.1-mud.1" and card(tab) == "2, best 12"
+}
+
+test "a new player goes back to the opening pots, from a link that they haven't changed" {
+  tab = open_tab("/?pots=hot.1-lava.1-steam.1")
+  tab.click(back)
+  expect pots_in(tab) == "warm.2-oasis.1-mud.1" and tab.address() == "/"
+  tab.click("Undo")
+  expect pots_in(tab) == "hot.1-lava.1-steam.1" and tab.is_visible(back)
+}
+
+test "the last own pots are those that were saved last, even if Undo has taken them back" {
+  tab = open_link("salt.1-audio.1-trumpet.1")
+  enter(tab, "Right pot", "thunder")
+  tab.click("Undo")
+  tab.reload()
+  tab.click(back)
+  expect words(tab) == "salt audio thunder"
+}
+
+test "the last own pots may be another tab's, even if its save hasn't been heard of" {
+  tab = nudge_a_friends_pots()
+  tab.click("Left pot later")
+  tab.store(:local, "pots", json.encode(Trio("bat", "aa", "tent")), is_heard: false)
+  tab.click(each("Mute", "Left pot later", "Undo"))
+  tab.click(back)
+  tab.reload()
+  expect pots_in(tab) == "bat.1-aa.1-tent.1"
+}
+
+test "the player can go back to their pots when nothing can be saved" {
+  tab = open_link("hot.1-lava.1-steam.1")
+  tab.set_storage_full(true)
+  tab.click("Left pot later")
+  tab.click(back)
+  expect words(tab) == "salt audio pot"
+  tab.click("Undo")
+  expect pots_in(tab) == "hot.2-lava.1-steam.1"
+}
+
+test "an older save that has lost the player's pots opens, with no way back to them" {
+  tab = open_blank_tab()
+  pots = `[{"word":"hot","start":1},{"word":"lava","start":0},{"word":"steam","start":0}]`
+  tab.store(:local, "pots", `{"pots":` + pots + `,"is_friends":[false,true,false]}`)
+  tab.visit("/")
+  expect pots_in(tab) == "hot.2-lava.1-steam.1" and tab.texts(css(".friends b")) == ["LAVA"]
+  expect not tab.is_visible(back)
+  tab.click("Left pot later")
+  expect not tab.is_visible(back)
+  enter(tab, "Middle pot", "aa")
+  tab.click("Undo")
+  tab.click(back)
+  expect pots_in(tab) == "hot.3-aa.1-steam.1"
 }
