@@ -5,7 +5,7 @@ import storage
 import extra/undo
 import widgets/toasts
 import ./chart { Chart }
-import ./lineup { Lineup }
+import ./lineup { Lineup, Save }
 import ./link
 import ./pantry
 import ./trio { Pot, Trio }
@@ -16,28 +16,32 @@ const opening = Trio {
 }
 
 var history = undo.History<Lineup>.new()
-live saved_pots = storage.slot("pots", Lineup.own(opening), on.outside_change: @history.clear())
+live saved_pots = storage.slot("pots", Save(opening), on.outside_change: @history.clear())
 live saved_best = storage.slot("best", opening)
 
 // A friend's pots are kept only in the address, so the player's own are safe until one is changed.
 live shared = link.decode(router.query("pots") else "")
 
-live shown = if @shared is some(shared) {
-  @saved_pots.value.visiting(shared)
-} else {
-  @saved_pots.value
-}
-
-live is_visiting = @shown != @saved_pots.value
+live saved = @saved_pots.value.lineup()
+live shown = if @shared is some(shared) { @saved.visiting(shared) } else { @saved }
+live is_visiting = @shown != @saved
 
 pub live pots = @shown.trio()
 pub live friends_words = @shown.friends_words()
 pub live best_score = Chart(@saved_best.value).score()
 pub live can_undo = @is_visiting or @history.can_undo()
 
+pub live can_restore_own =
+  not @friends_words.is_empty() and @saved_pots.value.last_own() is not none
+
 pub fn arrange(next: Trio) { put_in(@shown.changed_to(next)) }
 
 pub fn restore_best() { put_in(Lineup.own(@saved_best.value)) }
+
+pub fn restore_own() {
+  catch_up()
+  put_in(Lineup.own(@saved_pots.value.last_own() else return))
+}
 
 pub fn surprise() {
   var rng = random.new(Random.below(1 << 40))
@@ -52,17 +56,25 @@ fn put_in(next: Lineup) {
     @saved_best.change(best => if next.is_new_best(best) { best = next.trio() })
   }
 
-  if @is_visiting { @history.record(@saved_pots.value) }
+  catch_up()
+  if @is_visiting { @history.record(@saved) }
   @history.record(@shown)
-  @saved_pots.set(next)
+  save(next)
   leave_link()
 }
 
 pub fn step_back() {
+  catch_up()
   if @is_visiting { return leave_link() }
   var earlier = copy @shown
-  if @history.undo(edit earlier) { @saved_pots.set(earlier) }
+  if @history.undo(edit earlier) { save(earlier) }
 }
+
+// Saving would take in another tab's save that isn't yet heard of, and so clear the history just
+// after a step was added. So it's taken in first.
+fn catch_up() { @saved_pots.read_again() }
+
+fn save(next: Lineup) { @saved_pots.change(it => it.put(next)) }
 
 fn leave_link() {
   if router.query("pots") is not none { router.replace("/") }

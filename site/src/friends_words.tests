@@ -309,8 +309,7 @@ test "the last own pots may be another tab's, even if its save hasn't been heard
   tab = nudge_a_friends_pots()
   tab.click("Left pot later")
   tab.store(:local, "pots", json.encode(Trio("bat", "aa", "tent")), is_heard: false)
-  tab.click(each("Mute", "Left pot later", "Undo"))
-  tab.click(back)
+  for step in each(back, "Left pot later,{back}", "Undo").split(',') { tab.click(step) }
   tab.reload()
   expect pots_in(tab) == "bat.1-aa.1-tent.1"
 }

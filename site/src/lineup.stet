@@ -1,11 +1,9 @@
-// Free play's pots, which of their words are a friend's, and when they make a new best.
+// Free play's pots, which of their words are a friend's, when they make a new best, and their save.
 import json { Json }
 import ./chart { Chart }
 import ./trio { Pot, Seat, Trio, Word }
 
-// A saved Trio reads as a Lineup of the player's own words.
 pub type Lineup { pots: [Pot; 3], is_friends: [Bool; 3] = [false; 3] }
-pub Lineup is Json
 
 pub fn Lineup.own(pots: Trio) -> Lineup {
   claim result.trio() == pots and result.is_friends == [false; 3]
@@ -74,4 +72,49 @@ pub proof fn a_friends_word_takes_no_best(
   require linked.pots[seat].word != mine.pots[seat].word
   require changed.pots[seat].word == linked.pots[seat].word
   claim not mine.visiting(linked).changed_to(changed).is_new_best(best)
+}
+
+// The saved pots. While one has a friend's word, `set_aside` has the player's own, unless an older
+// page lost those. A saved Trio reads as the player's own words.
+pub type Save { pots: [Pot; 3], is_friends: [Bool; 3] = [false; 3], set_aside: Trio? = none }
+pub Save is Json
+
+pub fn Save.new(own: Trio) -> Save {
+  claim result.lineup() == Lineup.own(own) and result.last_own() == own
+
+  Save { pots: own.pots }
+}
+
+pub fn Save.lineup(self) -> Lineup { Lineup { pots: @pots, is_friends: @is_friends } }
+
+pub fn Save.last_own(self) -> Trio? {
+  if @is_friends.has(true) { @set_aside } else { Trio { pots: @pots } }
+}
+
+pub fn Save.put(edit self, next: Lineup) {
+  claim @lineup() == next
+  claim if every seat in 0..3 { not next.is_friends[seat] } {
+    @last_own() == next.trio()
+  } else {
+    @last_own() == old @last_own()
+  }
+
+  @set_aside = if next.is_friends.has(true) { @last_own() } else { none }
+  @pots = next.pots
+  @is_friends = next.is_friends
+}
+
+// However a link's pots are changed, saving them can't cost the player their own while they keep
+// one of its words that the player didn't have.
+pub proof fn a_friends_word_takes_no_pots(before: Save, linked: Trio, changed: Trio, seat: Seat) {
+  require linked.pots[seat].word != before.pots[seat].word
+  require changed.pots[seat].word == linked.pots[seat].word
+  claim saved_over(before, before.lineup().visiting(linked).changed_to(changed)).last_own()
+    == before.last_own()
+}
+
+spec fn saved_over(before: Save, next: Lineup) -> Save {
+  var save = before
+  save.put(next)
+  save
 }

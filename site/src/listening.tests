@@ -83,7 +83,7 @@ pub fn words(tab: BrowserTab) -> Text {
 
 // The pots as their controls have them, such as "snail.5-ripple.1-otter.1".
 pub fn pots_in(tab: BrowserTab) -> Text {
-  starts = tab.texts(css(".start")).map(text => text.replace("starts on beat ", ""))
+  starts = tab.texts(css(".start")).map(text => text.replace("starts on ", "").replace("beat ", ""))
   trio.seats.map(seat => "{tab.value(css(".seat-{seat} .pot-word"))}.{starts[seat]}").join("-")
 }
 

@@ -33,7 +33,7 @@ pub view ScoreCard() {
   live score = player.cycle.score()
   live so_far = player.cycle.score_after(player.position + 1)
 
-  <section class="panel" aria-label="Score">
+  <section class="panel" aria-label="Score" tabindex="-1">
     <p class="score" role="status">
       <b>"{@score}"</b>if @score == 1 { " word a cycle" } else { " words a cycle" }
     </p>
@@ -59,7 +59,12 @@ pub view ScoreCard() {
         <Icon name={icons.link}/>"Share"
       </button>
     </div>
-    // This comes last, so that no button moves from under a click that enters a word.
+    // These come last, so that no button moves from under a click that enters a word.
+    if free_play.can_restore_own {
+      <button class="small" on.click={free_play.restore_own()}>
+        <Icon name={icons.house}/>"Back to your pots"
+      </button>
+    }
     if not free_play.friends_words.is_empty() { <FriendsNote words={free_play.friends_words}/> }
   </section>
 }
