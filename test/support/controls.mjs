@@ -18,6 +18,10 @@ export const hintOrNext = click("[aria-label=Puzzle] footer button")
 export const undo = click(".undo")
 export const startOver = click(".start-over")
 
-// These are the browser's doing. The steps after a stop go on while it lasts.
+// These are the browser's doing. The steps after a stop or a misreport go on while it lasts.
 export const outputStops = ms => ({ stopsFor: ms })
 export const awayAndBack = ms => ({ leavesFor: ms })
+export const lagBecomes = ms => ({ newLag: ms })
+
+// The browser says that its output reaches the ear `by` milliseconds later than it does.
+export const misreport = (by, ms) => ({ misreportsBy: by, lasts: ms })

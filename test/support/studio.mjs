@@ -10,6 +10,9 @@ const rate = Number(reference.get("rate"))
 // The page cues a beat at most this many milliseconds before it has to set out.
 const notice = 500
 
+// It has this long to bring sound and picture together after a change in the lag.
+const settling = 3000
+
 // This runs in the page. The page's clock and Chromium's audio renderer are moved on together, a few
 // milliseconds at a time, so a busy machine makes the same recording as an idle one.
 async function perform({ steps, lag, rate, length }) {
@@ -28,11 +31,12 @@ async function perform({ steps, lag, rate, length }) {
   window.AudioContext = function () { return context }
 
   // While the output is stopped, its clock stands still and its timestamp goes stale.
-  let rendered = 0, stop
-  const stops = [], absences = []
-  context.getOutputTimestamp = () => (
-    { contextTime: Math.max(rendered - lag, 0) / 1000, performanceTime: stop?.from ?? now }
-  )
+  let rendered = 0, stop, misreport
+  const stops = [], absences = [], lagChanges = []
+  context.getOutputTimestamp = () => {
+    const reportedLag = lag + (now < misreport?.to ? misreport.by : 0)
+    return { contextTime: Math.max(rendered - reportedLag, 0) / 1000, performanceTime: stop?.from ?? now }
+  }
   Object.defineProperty(context, "state", { get: () => stop ? "suspended" : "running" })
   context.addEventListener("statechange", event => event.isTrusted && event.stopImmediatePropagation())
 
@@ -112,6 +116,17 @@ async function perform({ steps, lag, rate, length }) {
       continue
     }
 
+    if (step.misreportsBy !== undefined) {
+      misreport = { by: step.misreportsBy, to: now + step.lasts }
+      continue
+    }
+
+    if (step.newLag !== undefined) {
+      lag = step.newLag
+      lagChanges.push({ from: now, rendered, lag })
+      continue
+    }
+
     if (step.stopsFor) {
       if (!stop) setStop({ from: now, to: now + step.stopsFor, rendered })
       await settle()
@@ -155,7 +170,7 @@ async function perform({ steps, lag, rate, length }) {
     return btoa(text)
   }
 
-  return { shown, stops, absences, endedAt: now, channels: [0, 1].map(encoded) }
+  return { shown, stops, absences, lagChanges, endedAt: now, channels: [0, 1].map(encoded) }
 }
 
 const decoded = base64 => new Float32Array(Uint8Array.from(Buffer.from(base64, "base64")).buffer)
@@ -196,12 +211,13 @@ export async function record(name, steps, { lag = 0 } = {}) {
   // The output has started before the first step, and sounds that were wrongly left have time to come.
   steps = [1000, ...steps, 2000]
   const length = steps.reduce((total, step) => total + (typeof step === "number" ? step + 4 : 12), 0)
-  const { shown, stops, absences, endedAt, channels } = await runInPage(perform, { steps, lag, rate, length })
+  const { shown, stops, absences, lagChanges, endedAt, channels } = await runInPage(perform, { steps, lag, rate, length })
 
   // When a sample of the recording reached the ear, on the page's clock.
   function timeOf(sample) {
     const at = 1000 * sample / rate
-    return stops.reduce((time, stop) => stop.rendered <= at ? time + stop.to - stop.from : time, at + lag)
+    const lagThen = lagChanges.findLast(change => change.rendered <= at)?.lag ?? lag
+    return stops.reduce((time, stop) => stop.rendered <= at ? time + stop.to - stop.from : time, at + lagThen)
   }
 
   // Only a beat that's picked is drawn ahead of its sound. The latest waits for a stopped output.
@@ -226,7 +242,8 @@ export async function record(name, steps, { lag = 0 } = {}) {
 
     // A beat that had set out when the page was left can't be shown until the page is back.
     const wasAway = absences.some(({ from, to }) => picture.at === to && from - 5 <= heardAt && heardAt <= from + lag)
-    const isOnTime = wasAway || Math.abs(heardAt - dueTime(picture)) <= 5
+    const isSettling = lagChanges.some(({ from }) => from <= picture.at && Math.max(picture.at, heardAt) < from + settling)
+    const isOnTime = wasAway || isSettling || Math.abs(heardAt - dueTime(picture)) <= 5
     if (!isOnTime && stops.some(({ from, to }) => from <= picture.at && picture.at <= to + lag + notice)) continue
     assert(isOnTime, `${which} was shown at ${picture.at} ms, but the next sound came at ${heardAt}.`)
 
