@@ -3,11 +3,9 @@
 // To try other sessions, set SEED.
 import assert from "node:assert/strict"
 import * as controls from "./support/controls.mjs"
+import { below, oneOf } from "./support/random.mjs"
 import { record } from "./support/studio.mjs"
 
-let seed = Number(process.env.SEED ?? 1)
-const below = limit => (seed = seed * 48271 % 2147483647) % limit
-const oneOf = choices => choices[below(choices.length)]
 const drawSteps = (count, draw) => Array.from({ length: count }, () => [below(300), ...draw()]).flat()
 
 // Puzzle 3 has these words in its tray, so they can be entered in either game.

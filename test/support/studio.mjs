@@ -206,8 +206,9 @@ function onset(channels, from = 0) {
 // Takes the steps, each of which is a wait in milliseconds or one of controls.mjs. Then it takes
 // each beat that was shown out of the recording, which has to leave silence. Returns the beats,
 // such as "TAR+*!" for a chord, a sparkle and a bell, and the gaps between them. A beat may be silent
-// only if the output stopped before it could set out, and is then left out.
-export async function record(name, steps, { lag = 0 } = {}) {
+// only if the output stopped before it could set out, and is then left out. For the first
+// `untimedFor` milliseconds, beats have to be whole and in order, but needn't come when they're shown.
+export async function record(name, steps, { lag = 0, untimedFor = 0 } = {}) {
   // The output has started before the first step, and sounds that were wrongly left have time to come.
   steps = [1000, ...steps, 2000]
   const length = steps.reduce((total, step) => total + (typeof step === "number" ? step + 4 : 12), 0)
@@ -243,7 +244,7 @@ export async function record(name, steps, { lag = 0 } = {}) {
     // A beat that had set out when the page was left can't be shown until the page is back.
     const wasAway = absences.some(({ from, to }) => picture.at === to && from - 5 <= heardAt && heardAt <= from + lag)
     const isSettling = lagChanges.some(({ from }) => from <= picture.at && Math.max(picture.at, heardAt) < from + settling)
-    const isOnTime = wasAway || isSettling || Math.abs(heardAt - dueTime(picture)) <= 5
+    const isOnTime = wasAway || isSettling || picture.at < 1000 + untimedFor || Math.abs(heardAt - dueTime(picture)) <= 5
     if (!isOnTime && stops.some(({ from, to }) => from <= picture.at && picture.at <= to + lag + notice)) continue
     assert(isOnTime, `${which} was shown at ${picture.at} ms, but the next sound came at ${heardAt}.`)
 
