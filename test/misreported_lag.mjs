@@ -1,7 +1,7 @@
 #!/usr/bin/env node
 // Has the browser misreport its output's lag, or change it for good, while the real speaker plays.
 import assert from "node:assert/strict"
-import { lagBecomes, misreport, playOrPause, tempo } from "./support/controls.mjs"
+import { deviceSleeps, lagBecomes, misreport, playOrPause, tempo } from "./support/controls.mjs"
 import { below, oneOf } from "./support/random.mjs"
 import { record } from "./support/studio.mjs"
 
@@ -78,4 +78,11 @@ for (const by of [250, -185]) {
   const { beats, gaps } = await record("A change and a misreport while paused", steps)
   assertInOrder(beats)
   assert.deepEqual(gaps.slice(1), Array(6).fill(400))
+}
+
+{
+  const steps = [tempo(300), playOrPause, 2000, deviceSleeps(60000), 5000]
+  const { beats, gaps } = await record("A laptop that sleeps", steps, { lag: 200, untimedFor: 65000 })
+  assertInOrder(beats)
+  assert(gaps.length > 35)
 }

@@ -21,6 +21,7 @@ export const startOver = click(".start-over")
 // These are the browser's doing. The steps after a stop or a misreport go on while it lasts.
 export const outputStops = ms => ({ stopsFor: ms })
 export const awayAndBack = ms => ({ leavesFor: ms })
+export const deviceSleeps = ms => ({ leavesFor: ms, isUnannounced: true })
 export const lagBecomes = ms => ({ newLag: ms })
 
 // The browser says that its output reaches the ear `by` milliseconds later than it does.

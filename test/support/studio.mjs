@@ -135,7 +135,7 @@ async function perform({ steps, lag, rate, length }) {
 
     // Chromium freezes a page that's been left, with its output, whose state doesn't change.
     if (step.leavesFor) {
-      window.dispatchEvent(new PageTransitionEvent("pagehide", { persisted: true }))
+      if (!step.isUnannounced) window.dispatchEvent(new PageTransitionEvent("pagehide", { persisted: true }))
       await settle()
       absences.push({ from: now, to: now + step.leavesFor, rendered })
       if (!stop) stops.push(absences.at(-1))

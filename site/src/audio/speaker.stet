@@ -9,7 +9,8 @@ pub port Speaker {
   lag() -> Duration?
 
   // Plays some sounds together, to be heard at a time, or as soon after it as they can be. Returns
-  // when they're due, by which the next three operations know them.
+  // when they're due, by which the next three operations know them. If the lag has just changed,
+  // that may be earlier or later than was asked.
   play(sounds: List<Sound>, at: Duration) -> Duration
 
   // Swaps the sounds that are due at a time for others. If it's too late for that, it leaves them

@@ -5,13 +5,10 @@ import ../trio { Seat }
 import ./notes { Sound }
 import ./speaker { Speaker }
 import ./synth
+import ./timing { Origin, Slot }
 
-// The audio clock ticks coarsely, so following it at every beat would make the rhythm limp. It's
-// only followed once it's this many seconds away from the page's clock.
-const max_drift = 0.03
-
-// This many seconds are allowed for starting or swapping all of a beat's sounds.
-const margin = 0.02
+// This long is allowed for starting or swapping all of a beat's sounds.
+const margin = 20ms
 
 // If the output hasn't started by now, it may never, and the page carries on in silence.
 const longest_start = 1s
@@ -30,7 +27,7 @@ pub WebAudio is Speaker {
   }
 
   fn lag(self) -> Duration? {
-    if web_audio.mixer is some(mixer) { mixer.lag() } else { 0s }
+    if edit web_audio.mixer is some(mixer) { mixer.lag() } else { 0s }
   }
 
   fn play(self, sounds: List<Sound>, at: Duration) -> Duration {
@@ -50,7 +47,7 @@ pub WebAudio is Speaker {
   }
 
   fn cancel(self, due: Duration) {
-    if web_audio.mixer is some(mixer) { mixer.cancel(due) }
+    if edit web_audio.mixer is some(mixer) { mixer.cancel(due) }
   }
 
   fn set_muted(self, is_muted: Bool) {
@@ -95,8 +92,19 @@ fn drop_waiting() {
   if edit @mixer is some(mixer) { mixer.drop_waiting() }
 }
 
-// One beat's sounds, and when they start on the audio clock.
-data Scheduled { sources: List<AudioBufferSourceNode>, when: F64 }
+// Reports that were taken only at beats couldn't tell a lasting change from a misreport that keeps
+// coming back. They're taken while paused too, so that Play starts in time.
+task follow_lag {
+  run while @mixer is not none
+
+  loop {
+    await sleep(timing.report_gap)
+    if edit @mixer is some(mixer) and mixer.is_running() { mixer.take_report() }
+  }
+}
+
+// One beat's sounds.
+data Scheduled { sources: List<AudioBufferSourceNode>, slot: Slot }
 
 type Mixer {
   context: AudioContext,
@@ -106,8 +114,10 @@ type Mixer {
   buffers: Map<Sound, AudioBuffer> = Map(),
   scheduled: Map<Duration, Scheduled> = Map(),
   woken_at: Duration,
-  // The time on the page's clock at which the audio clock's zero would have reached the ear.
-  origin: Duration? = none,
+  origin: Origin? = none,
+  // The origin by which the latest beat is shown. The next is asked for by that beat's time, so
+  // going by this keeps the rhythm when the lag changes.
+  beats_origin: Duration? = none,
 }
 
 fn Mixer.new(context: AudioContext) -> Mixer {
@@ -134,9 +144,9 @@ fn Mixer.wake(edit self) {
 
 fn Mixer.is_running(self) -> Bool { @context.state == :running and @context.current_time > 0.0 }
 
-fn Mixer.lag(self) -> Duration? {
-  if @is_running() and @measure_origin() is some(origin) {
-    return origin + duration_of(@context.current_time) - speaker.now()
+fn Mixer.lag(edit self) -> Duration? {
+  if @is_running() and @trusted_origin() is some(trusted) {
+    return @rendered() - @audio_time(speaker.now(), trusted)
   }
 
   if speaker.now() < @woken_at + longest_start { none } else { 0s }
@@ -145,28 +155,34 @@ fn Mixer.lag(self) -> Duration? {
 fn Mixer.play(edit self, sounds: [Sound], at: Duration) -> Duration {
   is_wanted_now = at <= speaker.now()
   @prepare(sounds)
-  wanted = @audio_time(at)
-  when = if is_wanted_now { @context.current_time } else { max(wanted, @soonest_sure_time()) }
-  beat = @start(sounds, when)
+  origin = @trusted_origin() else @earliest_origin()
+  (rendered, now) = (@rendered(), speaker.now())
+  last = @scheduled.map((_, beat) => beat.slot).max_by(slot => slot.start)
+  slot = if is_wanted_now {
+    is_waiting = last is some(before) and before.start > rendered
+    timing.slot_after(if is_waiting { last } else { none }, rendered, origin)
+  } else {
+    timing.slot_after(last, max(@audio_time(at, origin), @soonest_sure_time()), origin)
+  }
 
-  (due, now) = (at + duration_of(when - wanted), speaker.now())
-  @scheduled.retain((other, _) => other >= now)
-  @scheduled[due] = beat
-  due
+  @beats_origin = slot.due - slot.start
+  @scheduled.retain((due, beat) => due >= now or beat.slot.start >= rendered)
+  @start(sounds, slot)
+  slot.due
 }
 
 fn Mixer.replace(edit self, due: Duration, sounds: [Sound]) -> Bool {
   // A beat that's still to come and has no sounds stays silent, whatever is in the pots.
-  when = @scheduled.get(due)?.when else return due > speaker.now()
+  slot = @scheduled.get(due)?.slot else return due > speaker.now()
   @prepare(sounds)
-  if when < @soonest_sure_time() { return false }
+  if slot.start < @soonest_sure_time() { return false }
   @cancel(due)
-  @scheduled[due] = @start(sounds, when)
+  if not sounds.is_empty() { @start(sounds, slot) }
   true
 }
 
-fn Mixer.cancel(self, due: Duration) {
-  beat = @scheduled.get(due) else return
+fn Mixer.cancel(edit self, due: Duration) {
+  beat = @scheduled.swap_remove(due) else return
 
   // Left connected, the castoffs of many quick changes would weigh on the audio thread.
   for source in beat.sources {
@@ -176,17 +192,22 @@ fn Mixer.cancel(self, due: Duration) {
 }
 
 fn Mixer.drop_waiting(edit self) {
-  stopped_at = @context.current_time
-  for due, beat in @scheduled {
-    if beat.when >= stopped_at { @cancel(due) }
+  stopped_at = @rendered()
+  for beat in @scheduled.values() {
+    if beat.slot.start >= stopped_at { @cancel(beat.slot.due) }
   }
 
-  @scheduled.retain((_, beat) => beat.when < stopped_at)
   @origin = none
+  @beats_origin = none
 }
 
+// The time on the audio clock.
+fn Mixer.rendered(self) -> Duration { duration_of(@context.current_time) }
+
 // The audio thread renders `base_latency` seconds at a stroke, and may be about to.
-fn Mixer.soonest_sure_time(self) -> F64 { @context.current_time + @context.base_latency + margin }
+fn Mixer.soonest_sure_time(self) -> Duration {
+  @rendered() + duration_of(@context.base_latency) + margin
+}
 
 // Sounds that are new can take a tenth of a second to work out, so read the clock after this.
 fn Mixer.prepare(edit self, sounds: [Sound]) {
@@ -197,28 +218,43 @@ fn Mixer.prepare(edit self, sounds: [Sound]) {
   }
 }
 
-fn Mixer.start(self, sounds: [Sound], when: F64) -> Scheduled {
+fn Mixer.start(edit self, sounds: [Sound], slot: Slot) {
   sources = sounds.map(sound => {
     source = AudioBufferSourceNode(@context, buffer: @buffers.get(sound))
     source.connect(@panners[seat_of(sound)])
-    source.start(when)
+    source.start(slot.start.float_seconds())
     source
   })
 
-  Scheduled { sources, when }
+  @scheduled[slot.due] = Scheduled { sources, slot }
 }
 
 fn Mixer.set_volume(self, volume: F64) {
   @master.gain.set_target_at_time(volume, @context.current_time, 0.02)
 }
 
-fn Mixer.audio_time(edit self, at: Duration) -> F64 {
-  measured =
-    @measure_origin() else return @context.current_time + (at - speaker.now()).float_seconds()
-  var origin = @origin else measured
-  if (measured - origin).abs().float_seconds() > max_drift { origin = measured }
-  @origin = origin
-  (at - origin).float_seconds()
+fn Mixer.audio_time(self, at: Duration, trusted: Duration) -> Duration {
+  at - @allowing_for_stalls(@beats_origin else trusted)
+}
+
+// Returns none until the output has started. The first report is trusted, so that Play needn't
+// wait.
+fn Mixer.trusted_origin(edit self) -> Duration? {
+  if @origin is none { @take_report() }
+  @allowing_for_stalls(try @origin?.trusted)
+}
+
+// The audio clock can stand still with no warning, as while a laptop sleeps. That needs no report.
+fn Mixer.allowing_for_stalls(self, origin: Duration) -> Duration {
+  max(origin, @earliest_origin() - timing.max_drift)
+}
+
+// Nothing is heard before it's been rendered.
+fn Mixer.earliest_origin(self) -> Duration { speaker.now() - @rendered() }
+
+fn Mixer.take_report(edit self) {
+  report = @measure_origin() else return
+  if edit @origin is some(origin) { origin.weigh(report) } else { @origin = Origin(report) }
 }
 
 // Returns none until the output has started.
@@ -229,9 +265,8 @@ fn Mixer.measure_origin(self) -> Duration? {
   // Until the first sound arrives, Chromium's stamp wanders within two buffers of zero.
   if heard <= 2.0 * @context.base_latency { return none }
 
-  // A suspended output's stamp goes stale, but nothing is heard before it's been rendered.
-  earliest = speaker.now() - duration_of(@context.current_time)
-  max(duration_of(page_ms / 1000.0 - heard), earliest)
+  // A suspended output's stamp goes stale.
+  max(duration_of(page_ms / 1000.0 - heard), @earliest_origin())
 }
 
 fn duration_of(seconds: F64) -> Duration { Duration.from_float_seconds(seconds) else 0s }
