@@ -1,6 +1,6 @@
 import test_tabs { BrowserTab, css, open_tab, wait }
 import ./audio/speaker { Speaker }
-import ./listening { Ear, heard }
+import ./listening { Ear, heard, pots_in }
 
 with test_tabs, Speaker = Ear {}
 
@@ -61,4 +61,31 @@ test "any shortcut, or Space in the chart, does no more for being held down" {
     tab.key_repeat(key)
     expect transport(tab) == pressed
   }
+}
+
+// A test can't click in a chooser's open list, so this closes it and picks the word directly.
+fn pick_with_mouse(tab: BrowserTab, chooser: Str, word: Str) {
+  tab.click(chooser)
+  tab.press("escape")
+  tab.type(chooser, word)
+}
+
+test "P pauses after a word is picked with the mouse" {
+  tab = open_tab("/?challenge=1")
+  tab.click("Play")
+  pick_with_mouse(tab, "Middle pot", "POT")
+  tab.press("p")
+  expect pots_in(tab) == "peat.1-pot.1-crater.1" and tab.is_visible("Play")
+}
+
+test "M mutes on a chooser that's reached by mouse, and chooses on one that's reached by keyboard" {
+  tab = open_tab("/?challenge=2")
+  pick_with_mouse(tab, "Left pot", "TACO")
+  tab.press("m")
+  expect pots_in(tab) == "taco.1-tea.1-butter.1" and tab.attribute("Mute", "aria-pressed") == "true"
+  tab.click("Start over")
+  tab.press_in("Left pot earlier", "shift+tab")
+  tab.press("m")
+  expect pots_in(tab) == "macaroni.1-taco.1-butter.1"
+  expect tab.attribute("Mute", "aria-pressed") == "true"
 }
