@@ -1,6 +1,6 @@
 import test_tabs { BrowserTab, css, open_tab, wait }
 import ./audio/speaker { Speaker }
-import ./listening { Ear, heard, pots_in }
+import ./listening { Ear, heard, open_puzzle, pots_in }
 
 with test_tabs, Speaker = Ear {}
 
@@ -88,4 +88,24 @@ test "M mutes on a chooser that's reached by mouse, and chooses on one that's re
   tab.press("m")
   expect pots_in(tab) == "macaroni.1-taco.1-butter.1"
   expect tab.attribute("Mute", "aria-pressed") == "true"
+}
+
+test "on a chooser that's reached by mouse or finger, any shortcut does what it does elsewhere" {
+  set_time_limit(2m)
+  key = "{commands[each(0..commands.size)].keys}"
+  (tab, elsewhere) = (open_puzzle(4), open_puzzle(4, browser: "other"))
+  elsewhere.type("Middle pot", "SUN")
+  for either in [tab, elsewhere] { either.click(css("#beat-4")) }
+  if each(true, false) { tab.click("Middle pot") } else { tab.tap("Middle pot") }
+  tab.press("escape")
+
+  // Other keys still choose words, and don't make it one that was reached by keyboard.
+  tab.press("s")
+  expect pots_in(tab) == "moon.1-sun.1-planet.1"
+  for either in [tab, elsewhere] {
+    either.key_down(key)
+    either.key_repeat(key)
+  }
+
+  expect transport(tab) == transport(elsewhere) and pots_in(tab) == "moon.1-sun.1-planet.1"
 }
