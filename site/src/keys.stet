@@ -13,7 +13,10 @@ pub const commands: List<Command<Shortcut>> = [
 var listener = shortcuts.Listener()
 
 pub fn press(event: KeyEvent) {
-  shortcut = @listener.press(event, commands) else return
+  // A chooser keeps the focus after a pick with the mouse or a finger, but isn't being typed in.
+  is_pointed = Window.find("select.pointed", "").any(((_, has_focus)) => has_focus)
+  key = KeyEvent { ..event, in_text_field: event.in_text_field and not is_pointed }
+  shortcut = @listener.press(key, commands) else return
   if event.repeat { return }
   match shortcut {
     :play => player.toggle()

@@ -8,6 +8,7 @@ test "the keys do what the instructions say" {
   tab = open_tab("/")
   tab.click("How to play")
   expect tab.texts(css("dl.shortcuts")) == ["Play or pause P Back to beat 1 R Mute M"]
+  expect tab.has_text(css("dialog"), "reached by keyboard, P, R and M choose words")
   tab.click("Close")
   tab.press("p")
   wait(600ms)

@@ -48,6 +48,7 @@ pub view Help() {
       </p>
       <p>"Click any beat of the chart to hear it. There, the arrow keys step and Space plays."</p>
       <shortcuts.Sheet commands={keys.commands}/>
+      <p>"On a pot's chooser that you've reached by keyboard, P, R and M choose words instead."</p>
       <footer><button on.click={@is_open = false}>"Close"</button></footer>
     </dialog.Dialog>
   }

@@ -5,6 +5,7 @@ import ../game
 import ../lexicon { capitals }
 import ../puzzle
 import ../trio { Seat, Trio }
+import ./focus
 import ./word_field { WordField }
 
 pub const names: List<Text> = ["Left pot", "Middle pot", "Right pot"]
@@ -41,6 +42,8 @@ pub view PotControls() {
 // word's move replaces the last one's.
 view TrayPicker(seat: Seat) {
   var before_keys: Trio? = none
+  // Whether it was reached by mouse or finger, which keys.stet asks by its class.
+  var is_pointed = false
   live origin = puzzle.run_origin(@before_keys else game.pots, game.pots, seat)
 
   fn end_run() { @before_keys = none }
@@ -49,11 +52,16 @@ view TrayPicker(seat: Seat) {
   <div class="picker" role="presentation" on.pointerdown={end_run()} on.click={end_run()}>
     <select
       class="pot-word"
+      class.pointed={@is_pointed}
       aria-label={names[seat]}
       value={game.pots.pots[seat].word}
       on.keydown={@before_keys = @origin}
       on.change={game.set_word(@origin, seat, value)}
-      on.blur={end_run()}
+      on.mousedown={@is_pointed = true}
+      on.blur={
+        end_run()
+        if not focus.is_only_away(event.handle) { @is_pointed = false }
+      }
     >
       for word in game.tray {
         <option value={word}>{capitals(word)}</option>
