@@ -42,6 +42,7 @@ export async function runInPage(work, options = {}) {
     "--headless",
     "--no-sandbox",
     "--disable-background-networking",
+    "--disable-popup-blocking",
     "--mute-audio",
     "--autoplay-policy=no-user-gesture-required",
     `--user-data-dir=${profile}`,
