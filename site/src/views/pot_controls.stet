@@ -42,6 +42,7 @@ pub view PotControls() {
 // word's move replaces the last one's.
 view TrayPicker(seat: Seat) {
   var before_keys: Trio? = none
+
   // Whether it was reached by mouse or finger, which keys.stet asks by its class.
   var is_pointed = false
   live origin = puzzle.run_origin(@before_keys else game.pots, game.pots, seat)

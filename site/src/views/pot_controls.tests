@@ -1,6 +1,7 @@
+import random
 import test_tabs { BrowserTab, css, open_tab, role, wait }
 import ../audio/speaker { Speaker }
-import ../listening { Ear, fill_pots, heard }
+import ../listening { Ear, enter, fill_pots, heard, pots_in }
 
 with test_tabs, Speaker = Ear {}
 
@@ -84,4 +85,64 @@ test "a refusal doesn't move the buttons under the field" {
   tab.click("Left pot later")
   expect tab.is_visible("Use at least 2 letters.") and left_row(tab) == "RMWARM"
   expect tab.bounding_box("Left pot later") == before
+}
+
+test "Tab enters a word, and so does a click elsewhere on the page" {
+  tab = open_tab("/")
+  tab.type("Left pot", "vol")
+  if each(true, false) { look_away(tab) }
+  if each(true, false) { tab.press("tab") } else { tab.click(css("h1")) }
+  tab.reload()
+  expect pots_in(tab) == "vol.2-oasis.1-mud.1"
+}
+
+// These are the events that the focused left pot gets as the tab is left and come back to.
+fn leave(tab: BrowserTab) {
+  for name in ["blur", "focusout"] { tab.fire_event("Left pot", name) }
+  tab.hide()
+}
+
+fn come_back(tab: BrowserTab) {
+  tab.show()
+  tab.fire_event("Left pot", "focus")
+}
+
+fn look_away(tab: BrowserTab) {
+  leave(tab)
+  come_back(tab)
+}
+
+test "looking away between any two keys makes no difference to what's typed, entered or saved" {
+  set_time_limit(2m)
+  var rng = random.new(each(0..3))
+  keys = ["a", "t", "o", "left", "home", "backspace", "shift+left", "enter"]
+  (restless, steady) = (open_tab("/"), open_tab("/", browser: "other"))
+  for tab in [restless, steady] { tab.focus("Left pot") }
+  for _ in 0..16 {
+    look_away(restless)
+    key = keys[rng.below(keys.size)]
+    for tab in [restless, steady] { tab.press(key) }
+    expect pots_in(restless) == pots_in(steady) and left_row(restless) == left_row(steady)
+    expect restless.stored(:local, "pots") == steady.stored(:local, "pots")
+  }
+}
+
+test "a half-typed word is still there after its pot is changed in another tab" {
+  tab = open_tab("/")
+  tab.type("Left pot", "vol")
+  leave(tab)
+  enter(open_tab("/"), "Left pot", "zed")
+  come_back(tab)
+  expect tab.value("Left pot") == "vol" and left_row(tab) == "DZEDZE"
+  for _ in 0..2 { tab.press("escape") }
+  expect tab.value("Left pot") == "zed"
+}
+
+test "a chooser that was reached by mouse still leaves M alone after a look at another tab" {
+  tab = open_tab("/?challenge=2")
+  tab.click("Left pot")
+  tab.press("escape")
+  tab.fire_event("Left pot", "blur")
+  tab.press("m")
+  expect tab.value("Left pot") == "tea" and tab.attribute("Mute", "aria-pressed") == "true"
 }
