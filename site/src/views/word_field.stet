@@ -4,10 +4,13 @@ import widgets/combobox
 import ../lexicon { capitals }
 import ../pantry { Problem }
 import ../trio { Seat, Trio, Word }
+import ./focus
 
 pub view WordField(pots: Trio, seat: Seat, label: Str, on.enter: Word) {
   var draft: Text? = none
   var problem: Problem? = none
+  // Whether the tab or the window has been left with the focus here.
+  var is_away = false
   live options = pantry.suggestions(pots, seat, @draft else "")
 
   fn enter(typed: Str) {
@@ -29,14 +32,24 @@ pub view WordField(pots: Trio, seat: Seat, label: Str, on.enter: Word) {
     @problem = none
   }
 
+  fn leave(blur: EventHandle) {
+    @is_away = focus.is_only_away(blur)
+    if not @is_away { enter_draft() }
+  }
+
+  fn arrive(arrival: EventHandle) {
+    if not @is_away { select_all(arrival) }
+    @is_away = false
+  }
+
   // A draft that was refused mustn't hide a word that comes from elsewhere, as from Undo.
   task follow_pot {
     restart on pots.pots[seat].word
 
-    discard()
+    if not @is_away { discard() }
   }
 
-  <form on.submit={enter_draft()} on.focusout={enter_draft()} on.keydown.escape={discard()}>
+  <form on.submit={enter_draft()} on.focusout={leave(event.handle)} on.keydown.escape={discard()}>
     <combobox.Combobox
       class="pot-word"
       aria-label={label}
@@ -50,7 +63,7 @@ pub view WordField(pots: Trio, seat: Seat, label: Str, on.enter: Word) {
         @draft = value
         @problem = none
       }
-      on.focus={select_all(event.handle)}
+      on.focus={arrive(event.handle)}
       on.pick={enter(value.word)}
     >
       view row(option) {
@@ -66,6 +79,6 @@ pub view WordField(pots: Trio, seat: Seat, label: Str, on.enter: Word) {
 }
 
 // A new word nearly always replaces the old one whole.
-fn select_all(focus: EventHandle) {
-  if browser.event_of(focus)?.target?.as<HTMLInputElement>() is some(field) { field.select() }
+fn select_all(arrival: EventHandle) {
+  if browser.event_of(arrival)?.target?.as<HTMLInputElement>() is some(field) { field.select() }
 }
