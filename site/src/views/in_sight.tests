@@ -113,7 +113,8 @@ test "a pointer that rests on Undo during play doesn't end up on Hint" {
   wait(5s)
   expect top_of(tab, ".basin") == pots_top
   click_in_place(tab)
-  expect pots_in(tab) == "net.1-tide.1-lagoon.1"
+  wait(1s)
+  expect pots_in(tab) == "net.1-tide.1-lagoon.1" and top_of(tab, ".basin") == pots_top
 
   for (chooser, word) in [("Left pot", "LOBSTER"), ("Middle pot", "LAGOON"), ("Right pot", "NET")] {
     tab.type(chooser, word)
