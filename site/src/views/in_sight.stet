@@ -1,4 +1,4 @@
-// Scrolls to keep the chart's lit beat in sight, together with the pots. It draws nothing.
+// Scrolls to keep the chart's lit beat in sight, together with the pots. It shows nothing.
 import browser
 import page
 import ../player
@@ -16,6 +16,7 @@ pub view KeepInSight() {
   // What the mouse pointer is on. `:hover` won't do, since it stays after a finger's tap, and is
   // lost for a frame when one button takes another's place.
   var pointed: browser.Element? = none
+  var scrolled = 0.0
 
   fn point(event: browser.PointerEvent, at: EventTarget?) {
     if event.pointer_type != "touch" { @pointed = at?.as<browser.Element>() }
@@ -47,6 +48,7 @@ pub view KeepInSight() {
   }
 
   task watch_scrolling {
+    document.on_scroll(_ => @scrolled = window.scroll_y.floor())
     document.on_wheel(_ => hold_still(), passive: true)
     document.on_scroll(scroll => if is_players(scroll) { hold_still() }, capture: true)
     await sleep(forever)
@@ -65,6 +67,9 @@ pub view KeepInSight() {
 
     Window.scroll_into_view("beat-{player.position + 1}")
   }
+
+  // This reaches the window's foot, or the browser would scroll back as the vocabulary got shorter.
+  <div class="prop" style.top="{@scrolled}px"></div>
 }
 
 fn scroll_only_chart() {
