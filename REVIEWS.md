@@ -18,9 +18,9 @@
 I saw each of these. None breaks a written rule, but each could cost a player something. The worst is first.
 
 1. **A hint that's pressed by mistake marks medals for good, even after Undo.** In challenge 3, press Hint and Undo, and then reach par by hand with LOBSTER 1, LAGOON 1, NET 3. All three medals say "hinted". README.md chose that, though the ticket asks for "just as it was". The mistake is easy in puzzles, where Hint often appears just where Next puzzle was. A double click is ignored, but two separate clicks there used a hint in 9 of the 16 puzzles that I went on to.
-2. **One nudge to a friend's pots, and a reload, loses your own.** Type ZED on the left, open `/?pots=hot.1-lava.1-steam.1`, move a pot, press Undo once, and reload. The friend's pots are saved, Undo is off, and ZED is gone. Your best is kept.
+2. **One nudge to a friend's pots, and a reload, loses your own.** (Since fixed.) Type ZED on the left, open `/?pots=hot.1-lava.1-steam.1`, move a pot, press Undo once, and reload. The friend's pots are saved, Undo is off, and ZED is gone. Your best is kept.
 3. **One damaged entry hides every challenge's best and medals, with no warning.** Earn gold in challenge 1, begin challenge 2, and change `tea` to `t3a` in the saved `challenges`. Challenge 1 then says "No medal". The next change moves the old save to `challenges.unread`, which the page never offers back. I could cause this only by editing the save.
-4. **On a short laptop screen, reaching par moves the controls from under the pointer.** In a window of 1366 by 657, open `/?challenge=1` and click the right pot's later arrow twice, about half a second apart. The first click reaches par, and play scrolls the page by 43 pixels. The second lands on the slider, and sets the tempo to 130. Undo slides away likewise when it brings back a solution.
+4. **On a short laptop screen, reaching par moves the controls from under the pointer.** (Since fixed.) In a window of 1366 by 657, open `/?challenge=1` and click the right pot's later arrow twice, about half a second apart. The first click reaches par, and play scrolls the page by 43 pixels. The second lands on the slider, and sets the tempo to 130. Undo slides away likewise when it brings back a solution.
 5. **A drawn puzzle that's solved can't be opened again,** so its pots and its Undo are out of reach once you leave it. Solve 13, go to 1, and press More, which opens 14.
 6. **Two tabs that save at the same instant can lose a change,** even in different challenges. Scripted clicks in the same millisecond lost one in 19 of 30 tries. A person can't click that fast.
 
@@ -41,8 +41,8 @@ I saw each of these. None breaks a written rule, but each could cost a player so
 
 I saw each of these. None breaks a written rule. The worst is first.
 
-1. **Play can scroll Hint under a pointer that's resting on Undo.** In a window of 1366 by 730, open `/?challenge=3`, pick LOBSTER on the left, and press Play. Scroll down 120 pixels, point at Undo, wait 5 seconds, and click. The page has scrolled back by 44 pixels, so the click uses a hint, and that challenge's later medals are marked for good. This joins 1 and 4 above, and needs no slip by the player.
-2. **Just after a word is picked with the mouse, P changes the pots and doesn't pause.** In challenge 1, press Play, pick POT for the middle pot, and press P. The pot becomes PEAT, which is saved, and play goes on. The chooser still has the focus, so R and M go to it too. README.md allows typed letters there, but the help gives the three keys with no exception. Undo puts the word back.
-3. **A look at another tab enters a half-typed word.** Type VOL on the left, visit another tab, come back, and type CANO and Enter. VOL was saved as you left, and the pot ends up with CANO, and not VOLCANO. On a friend's link, that also saves their pots over your own, as in 2 above.
+1. **Play can scroll Hint under a pointer that's resting on Undo.** (Since fixed.) In a window of 1366 by 730, open `/?challenge=3`, pick LOBSTER on the left, and press Play. Scroll down 120 pixels, point at Undo, wait 5 seconds, and click. The page has scrolled back by 44 pixels, so the click uses a hint, and that challenge's later medals are marked for good. This joins 1 and 4 above, and needs no slip by the player.
+2. **Just after a word is picked with the mouse, P changes the pots and doesn't pause.** (Since fixed.) In challenge 1, press Play, pick POT for the middle pot, and press P. The pot becomes PEAT, which is saved, and play goes on. The chooser still has the focus, so R and M go to it too. README.md allows typed letters there, but the help gives the three keys with no exception. Undo puts the word back.
+3. **A look at another tab enters a half-typed word.** (Since fixed.) Type VOL on the left, visit another tab, come back, and type CANO and Enter. VOL was saved as you left, and the pot ends up with CANO, and not VOLCANO. On a friend's link, that also saves their pots over your own, as in 2 above.
 4. **A slow phone may limp at the opening tempo too.** README.md's example is 300 a minute. With the processor slowed six times, `/?pots=bcfhmprs.1-aeiou.1-tdgnpbw.1` at 150 a minute had beats from 400 to 781 ms apart. Slowed four times it was steady, and the opening pots were steady at both.
 5. **In forced colors, as with Windows' high contrast, some things can't be told apart.** Solved, hinted and unsolved puzzles have buttons that look the same, and so do the chart's "scores" and "repeat".
