@@ -48,7 +48,7 @@ pub view KeepInSight() {
   }
 
   task watch_scrolling {
-    document.on_scroll(_ => @scrolled = window.scroll_y.floor())
+    document.on_scroll(_ => @scrolled = scroll_top())
     document.on_wheel(_ => hold_still(), passive: true)
     document.on_scroll(scroll => if is_players(scroll) { hold_still() }, capture: true)
     await sleep(forever)
@@ -70,6 +70,12 @@ pub view KeepInSight() {
 
   // This reaches the window's foot, or the browser would scroll back as the vocabulary got shorter.
   <div class="prop" style.top="{@scrolled}px"></div>
+}
+
+// Safari counts a bounce past the page's foot, which mustn't make the page longer.
+fn scroll_top() -> F64 {
+  root = document.document_element
+  min(window.scroll_y.floor(), F64(root.scroll_height - root.client_height))
 }
 
 fn scroll_only_chart() {

@@ -9,6 +9,7 @@ import ./focus
 pub view WordField(pots: Trio, seat: Seat, label: Str, on.enter: Word) {
   var draft: Text? = none
   var problem: Problem? = none
+
   // Whether the tab or the window has been left with the focus here.
   var is_away = false
   live options = pantry.suggestions(pots, seat, @draft else "")
