@@ -313,3 +313,28 @@ test "with gold in all 200, the list has them all, and the game opens on the fir
   tab.click("List of challenges begun")
   expect tab.is_visible("Challenge 1") and tab.count(css("dialog .gold")) == 200
 }
+
+test "the last challenge opens by a number with spaces round it, and three hints reach its par" {
+  tab = open_challenge(1)
+  enter(tab, "Challenge number", " 200 ")
+  expect pots_in(tab) == "burrow.1-train.1-cat.1" and card(tab) == "2, best 2, No medal"
+  expect tab.is_visible("Par: 8") and tab.is_visible("Limit: 42 beats")
+  for (pots, standing) in [
+    ("peach.1-train.1-cat.1", "1, best 2, No medal"),
+    ("peach.1-burrow.1-cat.1", "2, best 2, No medal"),
+    ("peach.1-burrow.1-cat.3", "8, best 8, Bronze hinted, Silver hinted, Gold hinted"),
+  ] {
+    tab.click("Hint")
+    expect pots_in(tab) == pots and card(tab) == standing
+  }
+}
+
+test "a link to both a challenge and some pots opens the challenge, and leaves free play alone" {
+  tab = open_tab("/")
+  enter(tab, "Left pot", "zed")
+  tab.visit("/?challenge=2&pots=hot.1-lava.1-steam.1")
+  expect tab.is_visible("Challenge 2") and pots_in(tab) == "tea.1-taco.1-butter.1"
+  tab.click("Free play")
+  expect pots_in(tab) == "zed.2-oasis.1-mud.1" and tab.count(css(".friends")) == 0
+  expect tab.address() == "/"
+}

@@ -140,3 +140,17 @@ test "Undo in one tab doesn't erase what another has done" {
   expect words(first) == "salt audio pot" and first.is_disabled("Undo")
   expect first.is_visible("Your best: 20")
 }
+
+test "README.md's example has the cycle, the score and the first words that it says" {
+  tab = open_tab("/?pots=salt.1-audio.1-pot.1")
+  expect tab.is_visible("Beat 1 of 60") and tab.texts(css(".score")) == ["20 words a cycle"]
+  expect tab.is_visible("Babbling spring. 10 more for Steaming orator.")
+  expect tab.texts(css("tbody tr"))[..3] == ["SAP beat 1 1", "TIP beat 4 1", "SIT beat 9 1"]
+}
+
+test "a word that comes six times is one word a cycle" {
+  tab = open_tab("/?pots=ca.1-aaa.1-tttt.1")
+  expect tab.texts(css(".score")) == ["1 word a cycle"]
+  expect tab.is_visible("Damp patch. 4 more for Murmuring puddle.")
+  expect tab.texts(css("td .word")) == ["CAT"] and tab.texts(css("tbody td:last-child")) == ["6"]
+}

@@ -1,6 +1,6 @@
 import test_tabs { css, open_tab, wait }
 import ./audio/speaker { Speaker }
-import ./listening { Ear, heard, open_puzzle, words }
+import ./listening { Ear, heard, open_puzzle, pots_in, words }
 
 with test_tabs, Speaker = Ear {}
 
@@ -199,4 +199,29 @@ test "changing games just before beat 1 gets its bell right, even if both have t
   wait(100ms)
   expect tab.is_visible("Beat 1 of 30") and heard().ends_with(" {expected}")
   expect tab.count(css("#beat-1 .hit")) == expected.bytes.count(byte => byte == '!')
+}
+
+test "the first drawn puzzle has the same pots, tray, marks and answer for everyone" {
+  tab = open_puzzle(1)
+  tab.click("More")
+  expect tab.is_visible("13. wild spring") and pots_in(tab) == "fiddle.1-coal.1-crab.1"
+  expect tab.texts(css(".tray b")).join(" ") == "WET COAL CRAB GLOW WALTZ FIDDLE PICNIC TORNADO"
+  expect tab.texts(css(".mark b")) == ["?OE", "C?T", "BO?", "?AT", "A?T", "RO?"]
+  expect tab.texts(css(".mark small")) == [1, 8, 15, 32, 38, 57].map(beat => "beat {beat}")
+  for (pot, word) in [("Left pot", "CRAB"), ("Middle pot", "TORNADO"), ("Right pot", "WET")] {
+    tab.type(pot, word)
+    tab.click("{pot} earlier")
+  }
+
+  expect pots_in(tab) == "crab.4-tornado.7-wet.3" and tab.is_visible("Solved!")
+}
+
+test "Next puzzle skips one that's solved, and plays on with nothing to undo" {
+  tab = open_puzzle(2)
+  while not tab.is_visible("Solved!") { tab.click("Hint") }
+  tab.click("Pause")
+  tab.click("Puzzle 1, not solved")
+  tab.click("Right pot later")
+  tab.click("Next puzzle")
+  expect tab.is_visible("3. pond") and tab.is_visible("Pause") and tab.is_disabled("Undo")
 }
