@@ -18,6 +18,7 @@ import ./views/puzzle_card { PuzzleCard }
 import ./views/score_card { ScoreCard }
 import ./views/transport { Transport }
 import ./views/vocabulary { Vocabulary }
+import ./views/ways_back
 import ./views/word_list { WordList }
 
 with Speaker = WebAudio {}
@@ -57,12 +58,10 @@ claim never uses Storage.set except [
   PotControls,
   ScoreCard,
   puzzle_card.HintButton,
-  puzzle_card.UndoButton,
-  puzzle_card.StartOverButton,
   challenge_card.BestButton,
   challenge_card.HintButton,
-  challenge_card.UndoButton,
-  challenge_card.StartOverButton,
+  ways_back.UndoButton,
+  ways_back.StartOverButton,
   collection.hear,
 ]
 

@@ -6,24 +6,29 @@ import widgets/toasts
 import ./attempt { Attempt }
 import ./challenge { Challenge }
 import ./challenge_book { Number, last_number }
-import ./history { History }
+import ./tray_play
 import ./trio { Trio }
 
 data Progress { attempts: Map<Int, Attempt> = Map() }
 Progress is Json
 
-var changes = History()
-live progress = storage.slot("challenges", Progress {}, on.outside_change: forget_changed())
+live progress =
+  storage.slot("challenges", Progress {}, on.outside_change: tray_play.forget_changed(:challenges))
 
 pub live linked = challenge_book.read_number(router.query("challenge") else "")
 
 pub var number: Number = @linked else 1
 pub live current = challenge_book.numbered(@number)
 pub live standing = attempt.resume(@current, saved(@number))
-pub live can_undo = @changes.can_undo(@number, @standing.pots)
 
 // It's none until a pot has been changed in that challenge.
 pub fn saved(which: Number) -> Attempt? { @progress.value.attempts.get(which) }
+
+pub fn saved_pots() -> Map<Int, Trio> {
+  var found = Map<Int, Trio>()
+  for which, begun in @progress.value.attempts { found[which] = begun.pots }
+  found
+}
 
 pub fn open(which: Number) {
   @number = which
@@ -38,24 +43,13 @@ pub fn lowest_without_gold() -> Number {
   1
 }
 
-pub fn arrange(next: Trio, is_hint: Bool, from: Trio?) {
-  catch_up()
+pub fn read_again() { @progress.read_again() }
+
+pub fn save(next: Trio, is_hint: Bool) {
+  // Unlike a puzzle, a challenge is listed as begun once it has a save, so that takes a change.
   if next == @standing.pots { return }
-  @changes.record(@number, @standing.pots, next, from: from)
-  save(next, is_hint)
-}
 
-pub fn step_back() {
-  catch_up()
-  save(@changes.undo(@number, @standing.pots) else return, false)
-}
-
-// Saving would take in another tab's save that isn't yet heard of, with the history a step ahead of
-// the saved pots. That would look like a change to this one, so it's taken in first.
-fn catch_up() { @progress.read_again() }
-
-// This goes by the newest save, since another tab may have just set a higher best.
-fn save(next: Trio, is_hint: Bool) {
+  // This goes by the newest save, since another tab may have just set a higher best.
   (which, challenge) = (@number, @current)
   @progress.change(it => it.put(which, challenge, next, is_hint))
 }
@@ -68,11 +62,6 @@ fn Progress.put(edit self, which: Int, challenge: Challenge, next: Trio, is_hint
 
   newest = attempt.resume(challenge, @attempts.get(which))
   @attempts[which] = newest.after(challenge, next, is_hint)
-}
-
-fn forget_changed() {
-  attempts = copy @progress.value.attempts
-  @changes.forget_changed(which => attempts.get(which)?.pots)
 }
 
 // The address names a challenge only while that one is showing.

@@ -7,6 +7,7 @@ import ./player
 import ./puzzle { Mark }
 import ./puzzle_book { Number }
 import ./puzzle_play
+import ./tray_play { Cause, TrayGame }
 import ./trio { Seat, Trio, Word }
 
 pub table Mode | label: Str {
@@ -64,35 +65,31 @@ pub fn open_challenge(number: challenge_book.Number) {
 
 pub fn set_word(from: Trio, seat: Seat, word: Word) {
   match @mode {
-    :free => free_play.arrange(from.with_word(seat, word))
-    :puzzles | :challenges => try_answer(puzzle.move_word(from, seat, word), from: from)
+    :free => arrange(from.with_word(seat, word))
+    :puzzles | :challenges => arrange(puzzle.move_word(from, seat, word), cause: :chosen(from))
   }
 }
 
 pub fn shift(seat: Seat, beats: i8) {
-  next = @pots.with_pot(seat, @pots.pots[seat].shifted(beats))
-  match @mode {
-    :free => free_play.arrange(next)
-    :puzzles | :challenges => try_answer(next)
-  }
+  arrange(@pots.with_pot(seat, @pots.pots[seat].shifted(beats)))
 }
 
 // The reward for solving a puzzle, or for reaching par, is to hear it from the top.
-pub fn try_answer(next: Trio, is_hint: Bool = false, from: Trio? = none) {
+pub fn arrange(next: Trio, cause: Cause = :plain) {
   was_solved = @is_solved
-  if @mode == :challenges {
-    challenge_play.arrange(next, is_hint, from)
-  } else {
-    puzzle_play.arrange(next, is_hint, from)
+  match @mode {
+    :free => free_play.arrange(next)
+    :puzzles => tray_play.arrange(:puzzles, next, cause)
+    :challenges => tray_play.arrange(:challenges, next, cause)
   }
 
   if @is_solved and not was_solved { player.play_from_top() }
 }
 
-pub fn step_back() {
+pub fn step_back(within: TrayGame) {
   // It saves only as a puzzle or a challenge does, and never as free play.
   claim never uses Storage.set except [puzzle_play.save, challenge_play.save]
 
-  if @mode == :challenges { challenge_play.step_back() } else { puzzle_play.step_back() }
+  tray_play.step_back(within)
   if @is_solved { player.play_from_top() }
 }

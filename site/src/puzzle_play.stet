@@ -2,8 +2,8 @@
 import json { Json }
 import storage
 import ./chart { Chart }
-import ./history { History }
 import ./puzzle_book { Number }
+import ./tray_play
 import ./trio { Trio }
 
 pub table Medal | label: Str {
@@ -17,8 +17,8 @@ data Attempt { pots: Trio? = none, was_hinted: Bool = false, medal: Medal = :uns
 data Progress { attempts: Map<Int, Attempt> = Map() }
 Progress is Json
 
-var changes = History()
-live progress = storage.slot("puzzles", Progress {}, on.outside_change: forget_changed())
+live progress =
+  storage.slot("puzzles", Progress {}, on.outside_change: tray_play.forget_changed(:puzzles))
 
 pub var number: Number = 1
 pub live current = puzzle_book.numbered(@number)
@@ -29,9 +29,13 @@ pub live pots = match attempt(@number).pots {
   else => @current.opening()
 }
 
-pub live can_undo = @changes.can_undo(@number, @pots)
-
 fn attempt(which: Int) -> Attempt { @progress.value.attempts.get(which) else Attempt {} }
+
+pub fn saved_pots() -> Map<Int, Trio> {
+  var found = Map<Int, Trio>()
+  for which, saved in @progress.value.attempts { found[which] = saved.pots else continue }
+  found
+}
 
 pub fn medal(which: Int) -> Medal { attempt(which).medal }
 
@@ -45,22 +49,9 @@ pub fn first_unsolved(from: Int) -> Number {
   1
 }
 
-pub fn arrange(next: Trio, is_hint: Bool, from: Trio?) {
-  catch_up()
-  @changes.record(@number, @pots, next, from: from)
-  save(next, is_hint)
-}
+pub fn read_again() { @progress.read_again() }
 
-pub fn step_back() {
-  catch_up()
-  save(@changes.undo(@number, @pots) else return, false)
-}
-
-// Saving would take in another tab's save that isn't yet heard of, with the history a step ahead of
-// the saved pots. That would look like a change to this one, so it's taken in first.
-fn catch_up() { @progress.read_again() }
-
-fn save(next: Trio, is_hint: Bool) {
+pub fn save(next: Trio, is_hint: Bool) {
   which = @number
   is_solved = @current.is_solved(Chart(next))
   @progress.change(it => it.put(which, next, is_hint, is_solved))
@@ -79,9 +70,4 @@ fn Progress.put(edit self, which: Int, next: Trio, is_hint: Bool, is_solved: Boo
   if is_solved and saved.medal == :unsolved {
     saved.medal = if saved.was_hinted { :hinted } else { :unaided }
   }
-}
-
-fn forget_changed() {
-  attempts = copy @progress.value.attempts
-  @changes.forget_changed(which => attempts.get(which)?.pots)
 }

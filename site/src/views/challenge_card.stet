@@ -12,6 +12,7 @@ import ./challenge_list { ChallengeList }
 import ./medals { Medals }
 import ./pot_controls
 import ./tray { Tray }
+import ./ways_back { StartOverButton, UndoButton }
 
 pub view ChallengeCard() {
   live current = challenge_play.current
@@ -54,8 +55,8 @@ pub view ChallengeCard() {
       >
         <Icon name={icons.link}/>"Share"
       </button>
-      <UndoButton/>
-      <StartOverButton/>
+      <UndoButton within={:challenges}/>
+      <StartOverButton opening={@current.opening()}/>
     </footer>
   </section>
 }
@@ -116,7 +117,7 @@ view BestButton() {
   <button
     class="link best"
     data-tip="Put those words back in the pots"
-    on.click={game.try_answer(challenge_play.standing.best)}
+    on.click={game.arrange(challenge_play.standing.best)}
   >
     "Your best: {challenge.score(challenge_play.standing.best)}"
   </button>
@@ -129,17 +130,5 @@ view HintButton() {
     on.click={pot_controls.give_hint(challenge_play.current.hint(game.pots))}
   >
     <Icon name={icons.lightbulb}/>"Hint"
-  </button>
-}
-
-view UndoButton() {
-  <button class="small undo" disabled={not challenge_play.can_undo} on.click={game.step_back()}>
-    <Icon name={icons.undo_2}/>"Undo"
-  </button>
-}
-
-view StartOverButton() {
-  <button class="small start-over" on.click={game.try_answer(challenge_play.current.opening())}>
-    <Icon name={icons.rotate_ccw}/>"Start over"
   </button>
 }

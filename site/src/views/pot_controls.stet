@@ -15,7 +15,7 @@ pub fn give_hint(hint: (Seat, Trio)?) {
   (seat, hinted) = hint else return
   pot = hinted.pots[seat]
   toasts.show("{names[seat]}: {capitals(pot.word)}, starting on beat {pot.start + 1}.")
-  game.try_answer(hinted, is_hint: true)
+  game.arrange(hinted, cause: :hint)
 }
 
 pub view PotControls() {

@@ -8,6 +8,7 @@ import ../puzzle_book { written_count }
 import ../puzzle_play
 import ./pot_controls
 import ./tray { Tray }
+import ./ways_back { StartOverButton, UndoButton }
 
 pub view PuzzleCard() {
   live current = puzzle_play.current
@@ -38,8 +39,8 @@ pub view PuzzleCard() {
     </footer>
     // These have their own row, so that Undo stays under the pointer as a solution comes and goes.
     <div class="ways-back">
-      <UndoButton/>
-      <StartOverButton/>
+      <UndoButton within={:puzzles}/>
+      <StartOverButton opening={@current.opening()}/>
     </div>
   </section>
 }
@@ -99,18 +100,6 @@ view NextButton() {
 view HintButton() {
   <button class="small" on.click={pot_controls.give_hint(puzzle_play.current.hint(game.pots))}>
     <Icon name={icons.lightbulb}/>"Hint"
-  </button>
-}
-
-view UndoButton() {
-  <button class="small undo" disabled={not puzzle_play.can_undo} on.click={game.step_back()}>
-    <Icon name={icons.undo_2}/>"Undo"
-  </button>
-}
-
-view StartOverButton() {
-  <button class="small start-over" on.click={game.try_answer(puzzle_play.current.opening())}>
-    <Icon name={icons.rotate_ccw}/>"Start over"
   </button>
 }
 
