@@ -3,26 +3,29 @@ import json { Json }
 import router
 import storage
 import widgets/toasts
-import ./attempt { Attempt }
+import ./challenge_attempt { ChallengeAttempt }
 import ./challenge { Challenge }
 import ./challenge_book { Number, last_number }
 import ./tray_play
 import ./trio { Trio }
 
-data Progress { attempts: Map<Int, Attempt> = Map() }
-Progress is Json
+data ChallengeProgress { attempts: Map<Int, ChallengeAttempt> = Map() }
+ChallengeProgress is Json
 
-live progress =
-  storage.slot("challenges", Progress {}, on.outside_change: tray_play.forget_changed(:challenges))
+live progress = storage.slot(
+  "challenges",
+  ChallengeProgress {},
+  on.outside_change: tray_play.forget_changed(:challenges),
+)
 
 pub live linked = challenge_book.read_number(router.query("challenge") else "")
 
 pub var number: Number = @linked else 1
 pub live current = challenge_book.numbered(@number)
-pub live standing = attempt.resume(@current, saved(@number))
+pub live standing = challenge_attempt.resume(@current, saved(@number))
 
 // It's none until a pot has been changed in that challenge.
-pub fn saved(which: Number) -> Attempt? { @progress.value.attempts.get(which) }
+pub fn saved(which: Number) -> ChallengeAttempt? { @progress.value.attempts.get(which) }
 
 pub fn saved_pots() -> Map<Int, Trio> {
   var found = Map<Int, Trio>()
@@ -54,13 +57,13 @@ pub fn save(next: Trio, is_hint: Bool) {
   @progress.change(it => it.put(which, challenge, next, is_hint))
 }
 
-fn Progress.put(edit self, which: Int, challenge: Challenge, next: Trio, is_hint: Bool) {
+fn ChallengeProgress.put(edit self, which: Int, challenge: Challenge, next: Trio, is_hint: Bool) {
   claim @attempts.get(which)?.pots == next
   claim every other: Int {
     other == which or @attempts.get(other) == (old @attempts).get(other)
   }
 
-  newest = attempt.resume(challenge, @attempts.get(which))
+  newest = challenge_attempt.resume(challenge, @attempts.get(which))
   @attempts[which] = newest.after(challenge, next, is_hint)
 }
 

@@ -301,10 +301,15 @@ test "the best doesn't fall when nothing can be saved" {
 
 test "with gold in all 200, the list has them all, and the game opens on the first" {
   set_time_limit(2m)
-  var full = Progress {}
+  var full = ChallengeProgress {}
   for number in 1..=last_number {
     opening = challenge_book.numbered(number).opening()
-    full.attempts[number] = Attempt { pots: opening, best: opening, medal: :gold, unaided: :gold }
+    full.attempts[number] = ChallengeAttempt {
+      pots: opening,
+      best: opening,
+      medal: :gold,
+      unaided: :gold,
+    }
   }
 
   tab = open_tab("/")

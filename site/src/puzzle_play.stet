@@ -6,19 +6,19 @@ import ./puzzle_book { Number }
 import ./tray_play
 import ./trio { Trio }
 
-pub table Medal | label: Str {
-  unsolved      | "not solved"
-  hinted        | "solved with hints"
-  unaided       | "solved"
+pub table PuzzleMedal | label: Str {
+  unsolved            | "not solved"
+  hinted              | "solved with hints"
+  unaided             | "solved"
 }
 
-data Attempt { pots: Trio? = none, was_hinted: Bool = false, medal: Medal = :unsolved }
+data PuzzleAttempt { pots: Trio? = none, was_hinted: Bool = false, medal: PuzzleMedal = :unsolved }
 
-data Progress { attempts: Map<Int, Attempt> = Map() }
-Progress is Json
+data PuzzleProgress { attempts: Map<Int, PuzzleAttempt> = Map() }
+PuzzleProgress is Json
 
 live progress =
-  storage.slot("puzzles", Progress {}, on.outside_change: tray_play.forget_changed(:puzzles))
+  storage.slot("puzzles", PuzzleProgress {}, on.outside_change: tray_play.forget_changed(:puzzles))
 
 pub var number: Number = 1
 pub live current = puzzle_book.numbered(@number)
@@ -29,7 +29,9 @@ pub live pots = match attempt(@number).pots {
   else => @current.opening()
 }
 
-fn attempt(which: Int) -> Attempt { @progress.value.attempts.get(which) else Attempt {} }
+fn attempt(which: Int) -> PuzzleAttempt {
+  @progress.value.attempts.get(which) else PuzzleAttempt {}
+}
 
 pub fn saved_pots() -> Map<Int, Trio> {
   var found = Map<Int, Trio>()
@@ -37,7 +39,7 @@ pub fn saved_pots() -> Map<Int, Trio> {
   found
 }
 
-pub fn medal(which: Int) -> Medal { attempt(which).medal }
+pub fn medal(which: Int) -> PuzzleMedal { attempt(which).medal }
 
 pub fn open(which: Number) { @number = which }
 
@@ -58,13 +60,13 @@ pub fn save(next: Trio, is_hint: Bool) {
 }
 
 // A medal is settled at the first solution, and is kept whatever is done to the pots afterward.
-fn Progress.put(edit self, which: Int, next: Trio, is_hint: Bool, is_solved: Bool) {
+fn PuzzleProgress.put(edit self, which: Int, next: Trio, is_hint: Bool, is_solved: Bool) {
   claim @attempts.get(which)?.pots == next
   claim every other: Int {
     other == which or @attempts.get(other) == (old @attempts).get(other)
   }
 
-  edit saved = @attempts.get_or_insert(which, Attempt {})
+  edit saved = @attempts.get_or_insert(which, PuzzleAttempt {})
   saved.pots = next
   saved.was_hinted = saved.was_hinted or is_hint
   if is_solved and saved.medal == :unsolved {

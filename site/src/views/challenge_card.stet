@@ -1,7 +1,7 @@
 // The open challenge: its tray, how the pots stand against par, and the way to the others.
 import icons { Icon }
 import widgets/toasts
-import ../attempt
+import ../challenge_attempt
 import ../challenge
 import ../challenge_book { Number, last_number }
 import ../challenge_play
@@ -39,7 +39,7 @@ pub view ChallengeCard() {
     <Medals standing={@standing}/>
     <div class="standing">
       <p class="next-medal">
-        if attempt.medals.first_where(medal => not @standing.has(medal)) is some(medal) {
+        if challenge_attempt.medals.first_where(medal => not @standing.has(medal)) is some(medal) {
           "{medal.label} needs {medal.needs(@current.par)}."
         } else {
           "There's no higher medal."

@@ -1,11 +1,11 @@
 // The medals that have been earned in one challenge.
 import icons { Icon }
-import ../attempt { Attempt }
+import ../challenge_attempt { ChallengeAttempt }
 
-pub view Medals(standing: Attempt) {
+pub view Medals(standing: ChallengeAttempt) {
   <ul class="medals" aria-label="Medals">
     if standing.medal == :no_medal { <li class="muted">{standing.medal.label}</li> }
-    for medal in attempt.medals if standing.has(medal) {
+    for medal in challenge_attempt.medals if standing.has(medal) {
       <li class={medal.name}>
         <Icon name={icons.medal}/>
         <span>

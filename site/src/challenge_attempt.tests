@@ -4,7 +4,7 @@ import ./link
 fn pots_of(code: Str) -> Trio { link.decode(code) else panic("the pots are miswritten") }
 
 // Plays challenge 2, whose par is 11. Pots that follow a "?" are a hint's.
-fn played(moves: Str) -> Attempt {
+fn played(moves: Str) -> ChallengeAttempt {
   second = challenge_book.numbered(2)
   var attempt = resume(second, none)
   for move in moves.words() {
@@ -38,8 +38,8 @@ test "a hint marks the medals that come after it, even if it earns none itself" 
 test "saved pots that don't suit the challenge are set aside, and the rest is kept" {
   second = challenge_book.numbered(2)
   (good, foreign) = (pots_of("tea.1-macaroni.1-butter.1"), pots_of("warm.2-oasis.1-mud.1"))
-  expect resume(second, Attempt { pots: foreign, best: good, medal: :bronze })
-    == Attempt { pots: second.opening(), best: good, medal: :bronze }
-  expect resume(second, Attempt { pots: good, best: foreign })
-    == Attempt { pots: good, best: second.opening() }
+  expect resume(second, ChallengeAttempt { pots: foreign, best: good, medal: :bronze })
+    == ChallengeAttempt { pots: second.opening(), best: good, medal: :bronze }
+  expect resume(second, ChallengeAttempt { pots: good, best: foreign })
+    == ChallengeAttempt { pots: good, best: second.opening() }
 }

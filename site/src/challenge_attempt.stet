@@ -4,17 +4,17 @@ import ./challenge { Challenge, score }
 import ./trio { Trio }
 
 // Whoever has a medal has those before it too.
-pub table Medal | label: Str | quarters_of_par: u8 {
-  no_medal      | "No medal" | 0
-  bronze        | "Bronze"   | 2
-  silver        | "Silver"   | 3
-  gold          | "Gold"     | 4
+pub table ChallengeMedal | label: Str | quarters_of_par: u8 {
+  no_medal               | "No medal" | 0
+  bronze                 | "Bronze"   | 2
+  silver                 | "Silver"   | 3
+  gold                   | "Gold"     | 4
 }
 
-pub const medals: List<Medal> = [:bronze, :silver, :gold]
+pub const medals: List<ChallengeMedal> = [:bronze, :silver, :gold]
 
 // The lowest score that earns it.
-pub fn Medal.needs(self, par: Size) -> Int {
+pub fn ChallengeMedal.needs(self, par: Size) -> Int {
   claim every points: Size {
     (points >= result) == (Int(medal_for(points, par)) >= Int(self))
   }
@@ -23,54 +23,61 @@ pub fn Medal.needs(self, par: Size) -> Int {
 }
 
 // Bronze takes at least half of par, silver three quarters, and gold par itself.
-spec fn medal_for(points: Size, par: Size) -> Medal {
+spec fn medal_for(points: Size, par: Size) -> ChallengeMedal {
   if points >= par { return :gold }
   if 4 * points >= 3 * par { return :silver }
   if 2 * points >= par { :bronze } else { :no_medal }
 }
 
 // `medal` is the highest that's been earned, and `unaided` the highest from before any hint.
-pub data Attempt {
+pub data ChallengeAttempt {
   pots: Trio,
   best: Trio,
-  medal: Medal = :no_medal,
-  unaided: Medal = :no_medal,
+  medal: ChallengeMedal = :no_medal,
+  unaided: ChallengeMedal = :no_medal,
   was_hinted: Bool = false,
 }
 
-pub Attempt is Json
+pub ChallengeAttempt is Json
 
-pub fn Attempt.has(self, medal: Medal) -> Bool { Int(medal) <= Int(@medal) }
+pub fn ChallengeAttempt.has(self, medal: ChallengeMedal) -> Bool { Int(medal) <= Int(@medal) }
 
-pub fn Attempt.is_hinted(self, medal: Medal) -> Bool { @has(medal) and Int(medal) > Int(@unaided) }
+pub fn ChallengeAttempt.is_hinted(self, medal: ChallengeMedal) -> Bool {
+  @has(medal) and Int(medal) > Int(@unaided)
+}
 
 // A save may have been written by hand, so its pots are set aside if they don't suit the challenge.
-pub fn resume(challenge: Challenge, saved: Attempt?) -> Attempt {
+pub fn resume(challenge: Challenge, saved: ChallengeAttempt?) -> ChallengeAttempt {
   claim challenge.allows(result.pots) and challenge.counts(result.best)
   claim if saved is none {
-    result == Attempt { pots: challenge.opening(), best: challenge.opening() }
+    result == ChallengeAttempt { pots: challenge.opening(), best: challenge.opening() }
   }
 
   claim if saved is some(was) {
     (result.best == was.best) == challenge.counts(was.best)
       and (result.pots == was.pots) == challenge.allows(was.pots)
-      and result == Attempt { ..was, pots: result.pots, best: result.best }
+      and result == ChallengeAttempt { ..was, pots: result.pots, best: result.best }
   }
 
   opening = challenge.opening()
-  var resumed = saved else return Attempt { pots: opening, best: opening }
+  var resumed = saved else return ChallengeAttempt { pots: opening, best: opening }
   if not challenge.allows(resumed.pots) { resumed.pots = opening }
   if not challenge.counts(resumed.best) { resumed.best = opening }
   resumed
 }
 
-pub fn Attempt.after(self, challenge: Challenge, pots: Trio, is_hint: Bool) -> Attempt {
+pub fn ChallengeAttempt.after(
+  self,
+  challenge: Challenge,
+  pots: Trio,
+  is_hint: Bool,
+) -> ChallengeAttempt {
   claim result.pots == pots and result.was_hinted == (@was_hinted or is_hint)
   claim result.best
     == if challenge.counts(pots) and score(pots) > score(@best) { pots } else { @best }
 
   // Pots that count earn each medal that their score reaches, and no medal is lost.
-  claim every medal: Medal {
+  claim every medal: ChallengeMedal {
     result.has(medal)
       == (@has(medal)
         or (challenge.counts(pots) and Int(medal) <= Int(medal_for(score(pots), challenge.par))))
@@ -80,13 +87,13 @@ pub fn Attempt.after(self, challenge: Challenge, pots: Trio, is_hint: Bool) -> A
   claim if Int(@unaided) <= Int(@medal) and (@was_hinted or @unaided == @medal) {
     Int(result.unaided) <= Int(result.medal)
       and (result.was_hinted or result.unaided == result.medal)
-      and every medal: Medal {
+      and every medal: ChallengeMedal {
         result.is_hinted(medal)
           == if @has(medal) { @is_hinted(medal) } else { result.has(medal) and result.was_hinted }
       }
   }
 
-  var next = Attempt { ..self, pots, was_hinted: @was_hinted or is_hint }
+  var next = ChallengeAttempt { ..self, pots, was_hinted: @was_hinted or is_hint }
   if not challenge.counts(pots) { return next }
   points = score(pots)
   if points > score(@best) { next.best = pots }
@@ -102,7 +109,7 @@ pub fn Attempt.after(self, challenge: Challenge, pots: Trio, is_hint: Bool) -> A
 // counts, and doesn't beat par.
 pub proof fn the_best_never_falls(
   challenge: Challenge,
-  saved: Attempt?,
+  saved: ChallengeAttempt?,
   pots: Trio,
   is_hint: Bool,
 ) {
