@@ -1,7 +1,7 @@
 // Helpers for the page tests, which set the pots up and listen to them.
 import test_tabs { BrowserTab, css, open_tab }
 import ./audio/notes { Sound }
-import ./audio/speaker { Speaker }
+import ./audio/speaker { Speaker, Wanted }
 import ./lexicon
 import ./trio
 
@@ -17,8 +17,9 @@ pub Ear is Speaker {
 
   fn lag(self) -> Duration? { @delay }
 
-  fn play(edit self, sounds: List<Sound>, at: Duration) -> Duration {
-    due = max(at, speaker.now() + @delay)
+  fn play(edit self, sounds: List<Sound>, wanted: Wanted) -> Duration {
+    soonest = speaker.now() + @delay
+    due = if wanted is :cued(at) { max(at, soonest) } else { soonest }
     @beats.push(Heard { sounds, at: due })
     due
   }

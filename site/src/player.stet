@@ -91,7 +91,7 @@ pub fn go_to(picked: Size) {
 
   // It may have been picked from a held chart, with a longer cycle.
   beat = wrapped(picked)
-  show(Cue(beat, Speaker.play(sounds_at(beat), speaker.now())))
+  show(Cue(beat, Speaker.play(sounds_at(beat), :picked)))
 }
 
 // The next beat keeps its time. Those after it are withdrawn if they can be, and cued again.
@@ -119,7 +119,7 @@ task cue_beats {
 
   // After a stall, the rhythm goes on from now, and doesn't rush to catch up.
   beat = wrapped(@cues.last()?.next else @upcoming)
-  due = Speaker.play(sounds_at(beat), max(@uncued_due, speaker.now() + lead))
+  due = Speaker.play(sounds_at(beat), :cued(max(@uncued_due, speaker.now() + lead)))
   @cues.push(Cue(beat, due))
 }
 

@@ -3,7 +3,7 @@
 import browser
 import ../trio { Seat }
 import ./notes { Sound }
-import ./speaker { Speaker }
+import ./speaker { Speaker, Wanted }
 import ./synth
 import ./timing { Origin, Slot }
 
@@ -30,12 +30,19 @@ pub WebAudio is Speaker {
     if edit web_audio.mixer is some(mixer) { mixer.lag() } else { 0s }
   }
 
-  fn play(self, sounds: List<Sound>, at: Duration) -> Duration {
-    is_picked = at <= speaker.now()
-    if is_picked { play_once_started.stop() }
-    if edit web_audio.mixer is some(mixer) and mixer.is_running() { return mixer.play(sounds, at) }
-    if is_picked { play_once_started(sounds) }
-    at
+  fn play(self, sounds: List<Sound>, wanted: Wanted) -> Duration {
+    if wanted is :picked { play_once_started.stop() }
+    if edit web_audio.mixer is some(mixer) and mixer.is_running() {
+      return mixer.play(sounds, wanted)
+    }
+
+    match wanted {
+      :cued(at) => at
+      :picked => {
+        play_once_started(sounds)
+        speaker.now()
+      }
+    }
   }
 
   fn replace(self, due: Duration, sounds: List<Sound>) -> Bool {
@@ -73,7 +80,7 @@ action play_once_started(sounds: List<Sound>) {
     await sleep(4ms)
     if speaker.now() > deadline { return }
     if edit @mixer is some(mixer) and mixer.is_running() {
-      _ = mixer.play(sounds, speaker.now())
+      _ = mixer.play(sounds, :picked)
       return
     }
   }
@@ -152,17 +159,17 @@ fn Mixer.lag(edit self) -> Duration? {
   if speaker.now() < @woken_at + longest_start { none } else { 0s }
 }
 
-fn Mixer.play(edit self, sounds: [Sound], at: Duration) -> Duration {
-  is_wanted_now = at <= speaker.now()
+fn Mixer.play(edit self, sounds: [Sound], wanted: Wanted) -> Duration {
   @prepare(sounds)
   origin = @trusted_origin() else @earliest_origin()
   (rendered, now) = (@rendered(), speaker.now())
   last = @scheduled.map((_, beat) => beat.slot).max_by(slot => slot.start)
-  slot = if is_wanted_now {
-    is_waiting = last is some(before) and before.start > rendered
-    timing.slot_after(if is_waiting { last } else { none }, rendered, origin)
-  } else {
-    timing.slot_after(last, max(@audio_time(at, origin), @soonest_sure_time()), origin)
+  slot = match wanted {
+    :picked => {
+      is_waiting = last is some(before) and before.start > rendered
+      timing.slot_after(if is_waiting { last } else { none }, rendered, origin)
+    }
+    :cued(at) => timing.slot_after(last, max(@audio_time(at, origin), @soonest_sure_time()), origin)
   }
 
   @beats_origin = slot.due - slot.start
