@@ -1,20 +1,20 @@
 test "misreports that each last 200 ms are never trusted" (misreports: List<[i16; 5]>) {
-  var origin = Origin(400ms)
+  var reports = Reports(400ms)
   for errors in misreports {
-    for error in errors { origin.weigh(400ms + Int(error) * 1ms) }
-    origin.weigh(400ms)
-    expect origin.trusted == 400ms
+    for error in errors { reports.weigh(400ms + Int(error) * 1ms) }
+    reports.weigh(400ms)
+    expect reports.trusted == 400ms
   }
 }
 
 test "a lasting change is trusted after eleven reports, even if five are wrong" {
   (changed, wrong, from) = (each(40ms, 431ms), each(-2s, 100ms, 2s), each(0..7))
-  var origin = Origin(400ms)
+  var reports = Reports(400ms)
   for order in 0..11 {
-    origin.weigh(if from <= order < from + 5 { wrong } else { changed })
+    reports.weigh(if from <= order < from + 5 { wrong } else { changed })
   }
 
-  expect origin.trusted == changed
+  expect reports.trusted == changed
 }
 
 test "a change of lag moves the picture, and leaves the sound's rhythm alone" {
