@@ -1,9 +1,8 @@
 import ./link
 import ./pantry
+import ./support/reading { pots_of }
 
 fn made_from(words: Str, limit: Size) -> Challenge? { Challenge(pantry.words_in(words), limit) }
-
-fn pots_of(code: Str) -> Trio { link.decode(code) else panic("the pots are miswritten") }
 
 fn seaside() -> Challenge {
   made_from("net tide lagoon boat shrimp lobster", 42) else panic("it isn't a challenge")

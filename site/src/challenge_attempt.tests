@@ -1,7 +1,5 @@
 import ./challenge_book
-import ./link
-
-fn pots_of(code: Str) -> Trio { link.decode(code) else panic("the pots are miswritten") }
+import ./support/reading { pots_of }
 
 // Plays challenge 2, whose par is 11. Pots that follow a "?" are a hint's.
 fn played(moves: Str) -> ChallengeAttempt {

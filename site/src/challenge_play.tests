@@ -2,9 +2,9 @@ import random
 import test_tabs { BrowserTab, css, open_tab, wait }
 import ./audio/speaker { Speaker }
 import ./lexicon { capitals }
-import ./link
-import ./listening { Ear, enter, heard, open_challenge, pots_in, recording }
-
+import ./support/ear { Ear, heard, recording }
+import ./support/reading { is_erupting, medals_in, pots_in, score_in, trio_in }
+import ./support/steps { enter, open_challenge }
 import ./views/pot_controls
 
 with test_tabs, Speaker = Ear {}
@@ -14,14 +14,12 @@ fn text_of(tab: BrowserTab, selector: Str) -> Text { tab.texts(css(selector)).jo
 // The score, the best and the medals, such as "7, best 7, Bronze".
 fn card(tab: BrowserTab) -> Text {
   best = text_of(tab, ".best").replace("Your best: ", "")
-  "{text_of(tab, ".score b")}, best {best}, {text_of(tab, ".cards .medals li")}"
+  "{score_in(tab)}, best {best}, {medals_in(tab)}"
 }
 
 fn click_times(tab: BrowserTab, label: Str, times: Int) {
   for _ in 0..times { tab.click(label) }
 }
-
-fn is_erupting(tab: BrowserTab) -> Bool { tab.count(css(".geyser")) > 0 }
 
 test "the first challenge goes from no medal to gold, and then plays from the top" {
   tab = open_tab("/")
@@ -102,12 +100,12 @@ test "medals that follow a hint are marked for good, and an earlier one stays un
   tab = open_challenge(2)
   tab.type("Middle pot", "MACARONI")
   for _ in 0..3 {
-    if text_of(tab, ".score b") != "11" { tab.click("Hint") }
+    if score_in(tab) != 11 { tab.click("Hint") }
   }
 
   medals = "Bronze, Silver hinted, Gold hinted"
   expect card(tab) == "11, best 11, {medals}" and tab.is_disabled("Hint")
-  answer = link.decode(pots_in(tab)) else panic("the controls can't be read")
+  answer = trio_in(tab)
   tab.click("Start over")
   tab.reload()
   tab.click("Challenges")
@@ -126,7 +124,7 @@ test "the keys pass words without a trace on the pots, and the tray gives each o
   tab.focus("Left pot")
   while tab.value("Left pot") != "lobster" { tab.press("down") }
   tab.press("tab")
-  expect pots_in(tab) == "lobster.1-tide.1-lagoon.1" and text_of(tab, ".score b") == "7"
+  expect pots_in(tab) == "lobster.1-tide.1-lagoon.1" and score_in(tab) == 7
   expect text_of(tab, ".verdict")
     == "These pots don't count: the cycle of 84 beats is over the limit."
   expect tab.texts(css(".tray li")) == [
@@ -282,7 +280,7 @@ test "random play in two tabs keeps the best and the medals that a plain model d
       }
     }
 
-    score = text_of(tab, ".score b").to_int() else panic("there's no score")
+    score = score_in(tab)
     model.see(pots_in(tab), score)
     medals = if model.medals.is_empty() { "No medal" } else { model.medals.join(", ") }
     for either in tabs {

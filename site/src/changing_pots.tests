@@ -4,8 +4,8 @@ import test_tabs { BrowserTab, css, open_tab, wait }
 import ./audio/speaker { Speaker }
 import ./game { Mode }
 import ./lexicon { capitals }
-import ./link
-import ./listening { Ear, gaps, heard, pots_in, recording }
+import ./support/ear { Ear, gaps, heard, recording }
+import ./support/reading { score_in, trio_in }
 import ./trio { Seat, Trio }
 
 with test_tabs, Speaker = Ear {}
@@ -125,10 +125,10 @@ test "a late change shows in its control at once, and in the chart after the bea
 test "the score, the vocabulary and the timeline wait with the chart for a late change" {
   tab = change_too_late()
   wait(400ms)
-  expect tab.texts(css(".score")) == ["12 words a cycle"] and tab.count(css("td .word")) == 12
+  expect score_in(tab) == 12 and tab.count(css("td .word")) == 12
   expect tab.attribute(css(".overview .track"), "d") == "M0 5H60"
   wait(10ms)
-  expect tab.texts(css(".score")) == ["3 words a cycle"]
+  expect score_in(tab) == 3
   expect tab.texts(css("td .word")) == ["RAM", "WAD", "RAD"]
   expect tab.attribute(css(".overview .track"), "d") == "M0 5H12"
 }
@@ -192,7 +192,7 @@ test "reaching par during play goes to the top on the first beat that can still 
   start_playing(tab)
   wait(2 * 400ms - warning)
   tab.click("Right pot later")
-  expect tab.is_visible("That's par!") and tab.texts(css(".score b")) == ["6"]
+  expect tab.is_visible("That's par!") and score_in(tab) == 6
   wait(warning + 2 * 400ms)
   expect heard() == expected
   expect_steady(400ms)
@@ -261,14 +261,14 @@ fn draw_change(edit rng: random.Rng, mode: Mode) -> Change {
 fn make(tab: BrowserTab, change: Change, has_tray: Bool) {
   match change {
     :arrow(seat) => {
-      before = asked_for(tab).pots[seat]
+      before = trio_in(tab).pots[seat]
       tab.click(css(".control.seat-{seat} [aria-label$=later]"))
-      expect asked_for(tab).pots[seat].start == (before.start + 1) % before.word.size
+      expect trio_in(tab).pots[seat].start == (before.start + 1) % before.word.size
     }
     :word(seat, word) => {
       tab.type(css(".control.seat-{seat} .pot-word"), capitals(word))
       if not has_tray { tab.press("enter") }
-      expect asked_for(tab).pots[seat].word == word
+      expect trio_in(tab).pots[seat].word == word
     }
     :suggested => click_if_offered(tab, if has_tray { "Hint" } else { "Surprise me" })
     :taken_back => if has_tray { tab.click("Start over") } else { click_if_offered(tab, "Undo") }
@@ -279,10 +279,6 @@ fn make(tab: BrowserTab, change: Change, has_tray: Bool) {
 fn click_if_offered(tab: BrowserTab, label: Str) {
   button = css("button:enabled", text: label)
   if tab.count(button) > 0 { tab.click(button) }
-}
-
-fn asked_for(tab: BrowserTab) -> Trio {
-  link.decode(pots_in(tab)) else panic("the controls can't be read")
 }
 
 fn expect_drawn(tab: BrowserTab, pots: Trio) {
@@ -308,7 +304,7 @@ test "every beat is heard once, on time and as it's shown, however the pots are 
   }
 
   tab.type("Tempo", "{tempo}")
-  var history: List<Asked> = [Asked { pots: asked_for(tab), at: speaker.now() }]
+  var history: List<Asked> = [Asked { pots: trio_in(tab), at: speaker.now() }]
   start_playing(tab)
   var due = speaker.now() + 1m / tempo, beat = 0, solutions = 0
 
@@ -334,7 +330,7 @@ test "every beat is heard once, on time and as it's shown, however the pots are 
 
     wait(until - speaker.now())
     make(tab, change else break, mode != :free)
-    pots = asked_for(tab)
+    pots = trio_in(tab)
     if pots == history.last()?.pots { continue }
     history.push(Asked { pots, at: until })
     solutions += tab.count(css(".solved"))

@@ -3,8 +3,10 @@ import random
 import test_tabs { BrowserTab, css, wait }
 import ./audio/speaker { Speaker }
 import ./lexicon { capitals }
-import ./listening { Ear, gaps, heard, open_puzzle, pots_in }
 import ./puzzle_book
+import ./support/ear { Ear, gaps, heard }
+import ./support/reading { pots_in }
+import ./support/steps { open_puzzle }
 import ./views/pot_controls
 
 with test_tabs, Speaker = Ear {}

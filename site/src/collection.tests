@@ -1,6 +1,6 @@
 import test_tabs { css, open_tab, wait }
 import ./audio/speaker { Speaker }
-import ./listening { Ear }
+import ./support/ear { Ear }
 
 with test_tabs, Speaker = Ear {}
 

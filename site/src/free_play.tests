@@ -1,14 +1,16 @@
 import random
 import test_tabs { css, open_blank_tab, open_tab }
 import ./audio/speaker { Speaker }
-import ./listening { Ear, enter, fill_pots, words }
+import ./support/ear { Ear }
+import ./support/reading { score_in, words }
+import ./support/steps { enter, fill_pots }
 
 with test_tabs, Speaker = Ear {}
 
 test "the score counts a repeated word once, and so does the running tally" {
   tab = open_tab("/")
   fill_pots(tab, "bat", "aa", "tent")
-  expect tab.texts(css(".score")) == ["4 words a cycle"]
+  expect score_in(tab) == 4
   for (beat, so_far) in [(1, 1), (3, 2), (4, 2), (12, 4)] {
     tab.click(css("#beat-{beat}"))
     expect tab.is_visible("{so_far} so far this cycle")
@@ -18,7 +20,7 @@ test "the score counts a repeated word once, and so does the running tally" {
 test "pots that spell nothing get some advice" {
   tab = open_tab("/")
   fill_pots(tab, "zz", "qqq", "xxxx")
-  expect tab.texts(css(".score")) == ["0 words a cycle"]
+  expect score_in(tab) == 0
   expect tab.is_visible("Only gurgles so far. Try more vowels in the middle pot.")
 }
 
@@ -30,7 +32,7 @@ test "the pots and the best score outlast a reload, and the best can be put back
   tab.reload()
   expect words(tab) == "salt xx pot"
   tab.click("Your best: 20")
-  expect words(tab) == "salt audio pot" and tab.texts(css(".score")) == ["20 words a cycle"]
+  expect words(tab) == "salt audio pot" and score_in(tab) == 20
 }
 
 test "Undo takes back a surprise, and clears a refused draft" {
@@ -109,7 +111,7 @@ test "a friend's score isn't the player's best, however the same words are put b
       else => tab.reload()
     }
 
-    expect tab.texts(css(".score")) == ["20 words a cycle"] and tab.is_visible("Your best: 12")
+    expect score_in(tab) == 20 and tab.is_visible("Your best: 12")
   }
 
   enter(tab, "Right pot", "drumbeat")
@@ -130,7 +132,7 @@ test "the game goes on when nothing can be saved" {
   tab = open_tab("/")
   tab.set_storage_full(true)
   fill_pots(tab, "bat", "aa", "tent")
-  expect tab.texts(css(".score")) == ["4 words a cycle"]
+  expect score_in(tab) == 4
 }
 
 test "Undo in one tab doesn't erase what another has done" {
@@ -143,14 +145,14 @@ test "Undo in one tab doesn't erase what another has done" {
 
 test "README.md's example has the cycle, the score and the first words that it says" {
   tab = open_tab("/?pots=salt.1-audio.1-pot.1")
-  expect tab.is_visible("Beat 1 of 60") and tab.texts(css(".score")) == ["20 words a cycle"]
+  expect tab.is_visible("Beat 1 of 60") and score_in(tab) == 20
   expect tab.is_visible("Babbling spring. 10 more for Steaming orator.")
   expect tab.texts(css("tbody tr"))[..3] == ["SAP beat 1 1", "TIP beat 4 1", "SIT beat 9 1"]
 }
 
 test "a word that comes six times is one word a cycle" {
   tab = open_tab("/?pots=ca.1-aaa.1-tttt.1")
-  expect tab.texts(css(".score")) == ["1 word a cycle"]
+  expect score_in(tab) == 1
   expect tab.is_visible("Damp patch. 4 more for Murmuring puddle.")
   expect tab.texts(css("td .word")) == ["CAT"] and tab.texts(css("tbody td:last-child")) == ["6"]
 }

@@ -6,8 +6,10 @@ import ./audio/speaker { Speaker }
 import ./chart { Chart }
 import ./lexicon { capitals }
 import ./link
-import ./listening { Ear, enter, fill_pots, pots_in, words }
 import ./pantry
+import ./support/ear { Ear }
+import ./support/reading { pots_in, score_in, trio_in, words }
+import ./support/steps { enter, fill_pots }
 import ./trio { Trio, Word }
 import ./views/pot_controls
 
@@ -17,9 +19,8 @@ const back = "Back to your pots"
 
 // The score, the best, and the words that the card calls a friend's.
 fn card(tab: BrowserTab) -> Text {
-  score = tab.texts(css(".score b"))[0]
   best = tab.texts(css(".tallies button"))[0].replace("Your best: ", "")
-  (["{score}, best {best}"] + tab.texts(css(".friends b"))).join(", ")
+  (["{score_in(tab)}, best {best}"] + tab.texts(css(".friends b"))).join(", ")
 }
 
 // The player's pots and best are SALT, AUDIO, POT, for 20.
@@ -133,10 +134,6 @@ fn Model.card(self) -> Text {
 // With so few words, a link often has one of the player's, and a word is often retyped.
 const shelves = ["bat salt", "aa audio", "pot tent"].map(pantry.words_in)
 
-fn shown_pots(tab: BrowserTab) -> Trio {
-  link.decode(pots_in(tab)) else panic("the controls can't be read")
-}
-
 test "whatever is done, the best is from the player's own words, and their pots come back" {
   set_time_limit(3m)
   var rng = random.new(each(0..8))
@@ -163,7 +160,7 @@ test "whatever is done, the best is from the player's own words, and their pots 
       }
       11 | 12 => {
         tab.click("{pot_controls.names[seat]} later")
-        model.change(shown_pots(tab))
+        model.change(trio_in(tab))
       }
       13 | 14 => {
         tab.reload()
@@ -183,19 +180,19 @@ test "whatever is done, the best is from the player's own words, and their pots 
       }
       else => {
         tab.click("Surprise me")
-        model.change(shown_pots(tab), makes_own: true)
+        model.change(trio_in(tab), makes_own: true)
       }
     }
 
     expect tab.stored(:local, "best") == json.encode(model.best)
-    expect shown_pots(tab) == model.shown.pots and card(tab) == model.card()
+    expect trio_in(tab) == model.shown.pots and card(tab) == model.card()
     expect tab.is_enabled("Undo") == (model.shown != model.saved or not model.earlier.is_empty())
     expect tab.is_visible(back) != model.shown.is_own()
   }
 
   other = open_tab("/?pots=hot.1-lava.1-steam.1")
   other.click(back)
-  expect shown_pots(other) == model.last_own()
+  expect trio_in(other) == model.last_own()
 }
 
 test "putting the best back makes a friend's words the player's own, even if they're the same" {

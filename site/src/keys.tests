@@ -1,6 +1,8 @@
 import test_tabs { BrowserTab, css, open_tab, wait }
 import ./audio/speaker { Speaker }
-import ./listening { Ear, heard, open_puzzle, pots_in }
+import ./support/ear { Ear, heard }
+import ./support/reading { pots_in }
+import ./support/steps { open_puzzle }
 
 with test_tabs, Speaker = Ear {}
 

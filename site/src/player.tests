@@ -1,5 +1,5 @@
 import test_tabs { css, open_tab, role, wait }
-import ./listening { Ear, gaps, heard }
+import ./support/ear { Ear, gaps, heard }
 
 with test_tabs, Speaker = Ear {}
 

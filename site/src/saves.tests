@@ -1,7 +1,9 @@
 // Players have saves like these, so the page has to go on reading them, and writing them just so.
 import test_tabs { BrowserTab, css, open_blank_tab, open_tab }
 import ./audio/speaker { Speaker }
-import ./listening { Ear, enter, open_challenge, open_puzzle, pots_in }
+import ./support/ear { Ear }
+import ./support/reading { medals_in, pots_in }
+import ./support/steps { enter, open_challenge, open_puzzle }
 
 with test_tabs, Speaker = Ear {}
 
@@ -47,13 +49,13 @@ test "the challenges' save opens with its pots, its best, its medal and its hint
   tab.click("Challenges")
   tab.click("Next challenge")
   expect pots_in(tab) == "taco.1-macaroni.1-butter.1" and tab.is_visible("Your best: 7")
-  expect tab.texts(css(".cards .medals li")) == ["Bronze"]
+  expect medals_in(tab) == "Bronze"
   for _ in 0..3 {
     if not tab.is_disabled("Hint") { tab.click("Hint") }
   }
 
   expect tab.is_visible("That's par!")
-  expect tab.texts(css(".cards .medals li")) == ["Bronze", "Silver hinted", "Gold hinted"]
+  expect medals_in(tab) == "Bronze, Silver hinted, Gold hinted"
 }
 
 test "free play writes its save as it always has" {

@@ -2,7 +2,9 @@
 import random
 import test_tabs { BrowserTab, css, open_tab, wait }
 import ./audio/speaker { Speaker }
-import ./listening { Ear, enter, heard, open_challenge, open_puzzle, pots_in }
+import ./support/ear { Ear, heard }
+import ./support/reading { is_erupting, medals_in, pots_in, score_in }
+import ./support/steps { enter, open_challenge, open_puzzle }
 import ./views/pot_controls
 
 with test_tabs, Speaker = Ear {}
@@ -17,10 +19,6 @@ fn undo_all(tab: BrowserTab) -> List<Text> {
 
   given
 }
-
-fn is_erupting(tab: BrowserTab) -> Bool { tab.count(css(".geyser")) > 0 }
-
-fn score(tab: BrowserTab) -> Text { tab.texts(css(".score b")).join("") }
 
 fn reload_puzzle_3(tab: BrowserTab) {
   tab.reload()
@@ -107,16 +105,16 @@ test "Undo takes back a word and \"Your best\" in a challenge, and the best stay
     tab.type(pot, word)
   }
 
-  expect score(tab) == "0"
+  expect score_in(tab) == 0
   expect tab.is_visible("These pots don't count: the three lengths must differ.")
   tab.click("Undo")
-  expect pots_in(tab) == "taco.1-macaroni.1-butter.1" and score(tab) == "2"
+  expect pots_in(tab) == "taco.1-macaroni.1-butter.1" and score_in(tab) == 2
   expect tab.is_visible("These pots count, with a cycle of 24 beats.")
   tab.click("Your best: 7")
-  expect pots_in(tab) == "tea.1-macaroni.1-butter.1" and score(tab) == "7"
+  expect pots_in(tab) == "tea.1-macaroni.1-butter.1" and score_in(tab) == 7
   expect undo_all(tab)
     == ["taco.1-macaroni.1-butter.1", "tea.1-macaroni.1-butter.1", "tea.1-taco.1-butter.1"]
-  expect tab.is_visible("Your best: 7") and tab.texts(css(".cards .medals li")) == ["Bronze"]
+  expect tab.is_visible("Your best: 7") and medals_in(tab) == "Bronze"
 }
 
 test "par that Undo brings back erupts, plays from the top and is saved" {
@@ -125,10 +123,10 @@ test "par that Undo brings back erupts, plays from the top and is saved" {
   tab.click("Pause")
   tab.click("Right pot later")
   tab.click(css("#beat-5"))
-  expect score(tab) == "1" and not is_erupting(tab)
+  expect score_in(tab) == 1 and not is_erupting(tab)
   tab.click("Undo")
   wait(1s)
-  expect pots_in(tab) == "pot.1-peat.1-crater.2" and score(tab) == "6" and is_erupting(tab)
+  expect pots_in(tab) == "pot.1-peat.1-crater.2" and score_in(tab) == 6 and is_erupting(tab)
   expect heard() == "OPA PPR OEC TAR+*"
   tab.visit("/?challenge=1")
   expect pots_in(tab) == "pot.1-peat.1-crater.2" and tab.is_disabled("Undo")
@@ -138,13 +136,13 @@ test "Undo takes back a challenge's hint, which still marks the medals that foll
   tab = open_challenge(3)
   tab.click("Hint")
   expect undo_all(tab) == ["net.1-tide.1-lagoon.1"]
-  expect tab.texts(css(".cards .medals li")) == ["No medal"]
+  expect medals_in(tab) == "No medal"
   for (pot, word) in [("Left pot", "LOBSTER"), ("Middle pot", "LAGOON"), ("Right pot", "NET")] {
     tab.type(pot, word)
   }
 
   tab.click("Middle pot earlier")
-  expect tab.texts(css(".cards .medals li")) == ["Bronze hinted", "Silver hinted"]
+  expect medals_in(tab) == "Bronze hinted, Silver hinted"
 }
 
 test "each puzzle and challenge has its own Undo, and so has free play" {
@@ -252,9 +250,9 @@ test "Undo plays a solution from the top even when it replaces another" {
   }
 
   tab.click(css("#beat-5"))
-  expect score(tab) == "12" and tab.is_visible("Play")
+  expect score_in(tab) == 12 and tab.is_visible("Play")
   tab.click("Undo")
-  expect score(tab) == "12" and tab.is_visible("Pause") and tab.is_visible("Beat 1 of 42")
+  expect score_in(tab) == 12 and tab.is_visible("Pause") and tab.is_visible("Beat 1 of 42")
 }
 
 // Places 0 and 1 are puzzles 2 and 3, and places 2 and 3 are the challenges with those numbers.

@@ -102,6 +102,8 @@ task follow_lag {
 
   loop {
     await sleep(timing.report_gap)
-    if edit @schedule is some(schedule) and schedule.clock.is_running() { schedule.clock.take_report() }
+    if edit @schedule is some(schedule) and schedule.clock.is_running() {
+      schedule.clock.take_report()
+    }
   }
 }

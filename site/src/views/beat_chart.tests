@@ -1,6 +1,7 @@
 import test_tabs { BrowserTab, css, open_tab, wait }
 import ../audio/speaker { Speaker }
-import ../listening { Ear, fill_pots, heard }
+import ../support/ear { Ear, heard }
+import ../support/steps { fill_pots }
 
 with test_tabs, Speaker = Ear {}
 

@@ -1,6 +1,7 @@
 import test_tabs { BrowserTab, css, open_tab, wait }
 import ../audio/speaker { Speaker }
-import ../listening { Ear, pots_in }
+import ../support/ear { Ear }
+import ../support/reading { medals_in, pots_in, score_in }
 
 with test_tabs, Speaker = Ear {}
 
@@ -121,8 +122,8 @@ test "a pointer that rests on Undo during play doesn't end up on Hint" {
   }
 
   for _ in 0..2 { tab.click("Right pot later") }
-  expect pots_in(tab) == "lobster.1-lagoon.1-net.3" and tab.texts(css(".score b")) == ["12"]
-  expect tab.texts(css(".medals")) == ["Bronze Silver Gold"]
+  expect pots_in(tab) == "lobster.1-lagoon.1-net.3" and score_in(tab) == 12
+  expect medals_in(tab) == "Bronze, Silver, Gold"
 }
 
 test "reaching par leaves an arrow under the pointer, until the pointer moves to the sky" {

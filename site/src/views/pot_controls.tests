@@ -1,7 +1,9 @@
 import random
 import test_tabs { BrowserTab, css, open_tab, role, wait }
 import ../audio/speaker { Speaker }
-import ../listening { Ear, enter, fill_pots, heard, pots_in }
+import ../support/ear { Ear, heard }
+import ../support/reading { pots_in }
+import ../support/steps { enter, fill_pots }
 
 with test_tabs, Speaker = Ear {}
 

@@ -1,6 +1,6 @@
 import test_tabs { css, open_tab }
 import ../audio/speaker { Speaker }
-import ../listening { Ear, heard }
+import ../support/ear { Ear, heard }
 
 with test_tabs, Speaker = Ear {}
 

@@ -1,9 +1,7 @@
-// Helpers for the page tests, which set the pots up and listen to them.
-import test_tabs { BrowserTab, css, open_tab }
-import ./audio/notes { Sound }
-import ./audio/speaker { Speaker, Wanted }
-import ./lexicon
-import ./trio
+// A fake speaker for the page tests, and ways to read what it has played.
+import ../audio/notes { Sound }
+import ../audio/speaker { Speaker, Wanted }
+import ../lexicon
 
 with Speaker = Ear {}
 
@@ -75,42 +73,5 @@ fn transcribe(sound: Sound) -> Text {
     :chord(_) => "+"
     :sparkle(_) => "*"
     :bell => "!"
-  }
-}
-
-pub fn words(tab: BrowserTab) -> Text {
-  ["Left pot", "Middle pot", "Right pot"].map(field => tab.value(field)).join(" ")
-}
-
-// The pots as their controls have them, such as "snail.5-ripple.1-otter.1".
-pub fn pots_in(tab: BrowserTab) -> Text {
-  starts = tab.texts(css(".start")).map(text => text.replace("starts on ", "").replace("beat ", ""))
-  trio.seats.map(seat => "{tab.value(css(".seat-{seat} .pot-word"))}.{starts[seat]}").join("-")
-}
-
-pub fn open_puzzle(which: Int, browser: Str = "tab") -> BrowserTab {
-  tab = open_tab("/", browser: browser)
-  tab.click("Puzzles")
-  tab.click("Puzzle {which}, not solved")
-  tab
-}
-
-pub fn open_challenge(which: Int, browser: Str = "tab") -> BrowserTab {
-  tab = open_tab("/", browser: browser)
-  tab.click("Challenges")
-  enter(tab, "Challenge number", "{which}")
-  tab
-}
-
-pub fn enter(tab: BrowserTab, field: Str, word: Str) {
-  tab.type(field, word)
-  tab.press("enter")
-}
-
-// Puts three words in the pots of a page that has just opened, all starting on beat 1.
-pub fn fill_pots(tab: BrowserTab, left: Str, middle: Str, right: Str) {
-  tab.click("Left pot earlier")
-  for (field, word) in [("Left pot", left), ("Middle pot", middle), ("Right pot", right)] {
-    enter(tab, field, word)
   }
 }
