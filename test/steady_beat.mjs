@@ -1,8 +1,9 @@
 #!/usr/bin/env node
 // Nudges a pot of the built page in Chromium, and watches what Web Audio is told to start and stop.
-// Only this tries the real speaker's judgment of what's too late to change.
+// It tries what's too late to change on the real clocks, where heard_as_charted.mjs simulates them.
 import assert from "node:assert/strict"
 import { runInPage, until } from "./support/page.mjs"
+import { spyOnSounds } from "./support/spy.mjs"
 
 // This runs in the page. Its times are in milliseconds, on the audio clock.
 async function nudge({ lag, latencyHint, pauses }) {
@@ -10,27 +11,13 @@ async function nudge({ lag, latencyHint, pauses }) {
     constructor() { super({ latencyHint }) }
   }
 
-  let context
+  const spy = spyOnSounds()
   const origins = []
   const timestamp = AudioContext.prototype.getOutputTimestamp
   AudioContext.prototype.getOutputTimestamp = function () {
     const { contextTime, performanceTime } = timestamp.call(this)
-    if (context) origins.push(performanceTime - 1000 * contextTime)
+    if (spy.context) origins.push(performanceTime - 1000 * contextTime)
     return { contextTime: Math.max(contextTime - lag / 1000, 0), performanceTime }
-  }
-
-  let cutOff = 0
-  const starts = new Map()
-  const { start, stop } = AudioBufferSourceNode.prototype
-  AudioBufferSourceNode.prototype.start = function (when) {
-    context = this.context
-    starts.set(this, 1000 * Math.max(when, context.currentTime))
-    start.call(this, when)
-  }
-  AudioBufferSourceNode.prototype.stop = function () {
-    stop.call(this)
-    if (starts.get(this) < 1000 * context.currentTime) cutOff++
-    else starts.delete(this)
   }
 
   const connected = new Set()
@@ -47,7 +34,7 @@ async function nudge({ lag, latencyHint, pauses }) {
   await until("the page", () => document.querySelector(".play"))
   const shown = []
   new MutationObserver(() => {
-    const { contextTime, performanceTime } = context.getOutputTimestamp()
+    const { contextTime, performanceTime } = spy.context.getOutputTimestamp()
     shown.push({
       at: 1000 * contextTime + performance.now() - performanceTime,
       number: Number(document.querySelector(".beat[aria-selected=true] small").textContent),
@@ -69,6 +56,7 @@ async function nudge({ lag, latencyHint, pauses }) {
   await until("two more beats", () => shown.length >= count)
 
   // A beat's sounds start together, and the first is the left pot's plop.
+  const { starts, cutOff } = spy
   const beats = []
   const buffers = [...starts.keys()].map(source => source.buffer)
   for (const [source, at] of [...starts].sort((a, b) => a[1] - b[1])) {
@@ -86,7 +74,7 @@ const pauses = [...Array(12).fill(433), ...Array(121).fill(33)]
 // A latency hint gives a real lag, of about three times as much, and a coarse audio clock.
 for (const output of [{ lag: 0 }, { lag: 200 }, { lag: 470 }, { lag: 0, latencyHint: 0.15 }]) {
   const name = `With ${JSON.stringify(output)}`
-  const { cutOff, beats, shown, origins, idleNodes, startsOn } = await runInPage(nudge, { ...output, pauses })
+  const { cutOff, beats, shown, origins, idleNodes, startsOn } = await runInPage(nudge, { ...output, pauses }, [spyOnSounds])
   assert.equal(cutOff, 0, `${name}, ${cutOff} sounds were cut off.`)
   assert.equal(startsOn, "starts on beat 3")
   assert(idleNodes < 20, `${name}, ${idleNodes} nodes with no sound of their own were left connected.`)

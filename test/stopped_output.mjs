@@ -3,41 +3,30 @@
 // mustn't be heard once it starts again.
 import assert from "node:assert/strict"
 import { runInPage, until } from "./support/page.mjs"
+import { spyOnSounds } from "./support/spy.mjs"
 
 // This runs in the page, with the browser's own AudioContext.
 async function interrupt() {
-  let context
-  const starts = new Map()
-  const { start, stop } = AudioBufferSourceNode.prototype
-  AudioBufferSourceNode.prototype.start = function (when) {
-    context = this.context
-    starts.set(this, when)
-    start.call(this, when)
-  }
-  AudioBufferSourceNode.prototype.stop = function () {
-    starts.delete(this)
-    stop.call(this)
-  }
-
+  const spy = spyOnSounds()
   const beat = () => Number(document.querySelector(".beat[aria-selected=true] small").textContent)
-  const waiting = () => [...starts.values()].filter(when => when >= context.currentTime).length
+  const waiting = () => [...spy.starts.values()].filter(at => at >= spy.now()).length
   const play = () => document.querySelector(".play").click()
 
   await until("the page", () => document.querySelector(".play"))
   play()
   await until("beat 3", () => beat() >= 3)
-  await context.suspend()
+  await spy.context.suspend()
   const stoppedOn = beat()
   await until("ten more beats", () => beat() >= stoppedOn + 10)
   play()
   const leftOver = waiting()
 
   // Play starts the output again.
-  starts.clear()
+  spy.starts.clear()
   play()
-  await until("a sound after Play", () => waiting() < starts.size)
+  await until("a sound after Play", () => waiting() < spy.starts.size)
   return leftOver
 }
 
-const leftOver = await runInPage(interrupt)
+const leftOver = await runInPage(interrupt, {}, [spyOnSounds])
 assert.equal(leftOver, 0, `${leftOver} sounds were left to play at once when the output started again.`)

@@ -15,9 +15,10 @@ export async function until(what, isDone) {
   }
 }
 
-// The page is served with the source of `work` and `until` added to it, and posts the result back.
-export async function runInPage(work, options = {}) {
-  const script = `${until}
+// The page is served with the source of `work`, `until` and any other helpers added to it, and posts
+// the result back.
+export async function runInPage(work, options = {}, helpers = []) {
+  const script = `${[until, ...helpers].join("\n")}
     (${work})(${JSON.stringify(options)})
       .then(result => ({ result }), error => ({ error: String(error) }))
       .then(report => fetch("/report", { method: "POST", body: JSON.stringify(report) }))`
