@@ -42,9 +42,9 @@ claim never uses Speaker.cancel except [
   PlayableChart,
   PlayableVocabulary,
   puzzle_card.MarkButton,
-  puzzle_card.Chooser,
+  puzzle_card.PuzzleNav,
   puzzle_card.NextButton,
-  challenge_card.Chooser,
+  challenge_card.ChallengeNav,
 ]
 
 // Nor can it take a beat away by another road, or add one.

@@ -1,7 +1,7 @@
 // A challenge asks for the highest score that its tray can make, within a limit on the cycle.
 import ./chart { Chart }
+import ./choosing
 import ./lexicon
-import ./puzzle
 import ./trio { Pot, Seat, Trio, Word }
 
 pub type Challenge {
@@ -165,7 +165,7 @@ pub fn Challenge.is_at_par(self, pots: Trio) -> Bool { @counts(pots) and score(p
 pub fn Challenge.hint(self, pots: Trio) -> (Seat, Trio)? {
   claim (result is none) == @is_at_par(pots)
 
-  if @is_at_par(pots) { none } else { puzzle.step_toward(@answer, pots) }
+  if @is_at_par(pots) { none } else { choosing.step_toward(@answer, pots) }
 }
 
 spec fn after_hint(challenge: Challenge, pots: Trio) -> Trio {

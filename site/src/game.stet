@@ -63,12 +63,7 @@ pub fn open_challenge(number: challenge_book.Number) {
   player.rewind()
 }
 
-pub fn set_word(from: Trio, seat: Seat, word: Word) {
-  match @mode {
-    :free => arrange(from.with_word(seat, word))
-    :puzzles | :challenges => arrange(puzzle.move_word(from, seat, word), cause: :chosen(from))
-  }
-}
+pub fn enter_word(seat: Seat, word: Word) { arrange(@pots.with_word(seat, word)) }
 
 pub fn shift(seat: Seat, beats: i8) {
   arrange(@pots.with_pot(seat, @pots.pots[seat].shifted(beats)))

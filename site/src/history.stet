@@ -26,11 +26,11 @@ pub fn History.can_undo(self, which: Int, pots: Trio) -> Bool {
   not @earlier(which, pots).is_empty()
 }
 
-// A run of keys makes each word's pots `from` those that it found. Its last word was then only
-// passed, so this change takes the place of that one.
-pub fn History.record(edit self, which: Int, pots: Trio, next: Trio, from: Trio? = none) {
+// A run of keys moves each word into its `run_origin`. If those are the pots that the last change
+// replaced, its word was only passed, and this change takes the place of that one.
+pub fn History.record(edit self, which: Int, pots: Trio, next: Trio, run_origin: Trio? = none) {
   spec was = old @earlier(which, pots)
-  claim if from is some(found) and was.last() == found {
+  claim if run_origin is some(found) and was.last() == found {
     @earlier(which, next) == if next == found { was[..was.size - 1] } else { was }
   } else {
     @earlier(which, next) == if next == pots { was } else { was + [pots] }
@@ -39,7 +39,7 @@ pub fn History.record(edit self, which: Int, pots: Trio, next: Trio, from: Trio?
   claim is_same_elsewhere(self, old self, which)
 
   var trail = @earlier(which, pots)
-  if from is none or trail.last() != from { trail.push(pots) }
+  if run_origin is none or trail.last() != run_origin { trail.push(pots) }
   if trail.last() != next { trail.push(next) }
   @trails[which] = trail
 }
@@ -76,9 +76,9 @@ spec fn is_same_elsewhere(now: History, was: History, which: Int) -> Bool {
 }
 
 // This is only for the claims below. A spec function can't assume that a Map has room to grow.
-fn after_change(start: History, which: Int, pots: Trio, next: Trio, from: Trio?) -> History {
+fn after_change(start: History, which: Int, pots: Trio, next: Trio, run_origin: Trio?) -> History {
   var history = start
-  history.record(which, pots, next, from: from)
+  history.record(which, pots, next, run_origin: run_origin)
   history
 }
 

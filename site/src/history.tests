@@ -50,16 +50,16 @@ test "only a number whose saved pots have changed is forgotten" {
 
 test "a run of keys is one change, or none if it comes back to the pots that it found" {
   var history = two_trails()
-  history.record(3, third, first, from: third)
-  history.record(3, first, second, from: third)
+  history.record(3, third, first, run_origin: third)
+  history.record(3, first, second, run_origin: third)
   var stopped = copy history
   expect stopped.undo(3, second) == third
-  history.record(3, second, third, from: third)
+  history.record(3, second, third, run_origin: third)
   expect history.undo(3, third) == second
 }
 
 test "a run of keys doesn't replace a change that began from other pots" {
   var history = two_trails()
-  history.record(3, third, second, from: first)
+  history.record(3, third, second, run_origin: first)
   expect history.undo(3, second) == third
 }

@@ -39,6 +39,3 @@ test "a mark that's past the end of the cycle is never hit" {
   expect Mark { beat: 5, clue: [none; 3] }.is_hit(short)
   expect not Mark { beat: 6, clue: [none; 3] }.is_hit(short)
 }
-
-expect move_word(answer(), 0, "tent") == Trio("tent", "aa", "bat")
-expect move_word(answer(), 0, "cat") == Trio("cat", "aa", "tent")

@@ -6,9 +6,9 @@ import ./trio { Trio }
 
 pub type TrayGame = puzzles | challenges
 
-// How new pots came about. A `chosen` word was moved into `run_start`, the pots from before the
-// chooser's run of keys, so that the whole run can be one change.
-pub type Cause = plain | hint | chosen(run_start: Trio)
+// How new pots came about. A `chosen` word was moved into the pots from before its chooser's run of
+// keys, which `choosing.run_origin` gives. Undo needs those to make the whole run one change.
+pub type Cause = plain | hint | chosen(run_origin: Trio)
 
 var histories = TrayGame.all.map(_ => History())
 
@@ -20,8 +20,8 @@ pub fn can_undo(game: TrayGame) -> Bool {
 pub fn arrange(game: TrayGame, next: Trio, cause: Cause) {
   catch_up(game)
   (which, pots) = open_in(game)
-  run_start = if cause is :chosen(start) { some(start) } else { none }
-  @histories[Int(game)].record(which, pots, next, from: run_start)
+  run_origin = if cause is :chosen(origin) { some(origin) } else { none }
+  @histories[Int(game)].record(which, pots, next, run_origin: run_origin)
   save(game, next, cause is :hint)
 }
 

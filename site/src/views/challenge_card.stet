@@ -9,8 +9,8 @@ import ../game
 import ../sharing
 import ../trio { Trio }
 import ./challenge_list { ChallengeList }
+import ./hints
 import ./medals { Medals }
-import ./pot_controls
 import ./tray { Tray }
 import ./ways_back { StartOverButton, UndoButton }
 
@@ -20,7 +20,7 @@ pub view ChallengeCard() {
   live score = game.cycle.score()
 
   <section class="panel" class.solved={game.is_solved} aria-label="Challenge" tabindex="-1">
-    <Chooser/>
+    <ChallengeNav/>
     <h2>"Challenge {challenge_play.number}"</h2>
     <p class="muted">
       "Pick three of these with different lengths, and move their starting beats to score all you can."
@@ -78,7 +78,7 @@ fn verdict(pots: Trio, limit: Size) -> Text {
 expect verdict(Trio("lagoon", "shrimp", "lobster"), 24)
   == "These pots don't count: the three lengths must differ, and the cycle of 42 beats is over the limit."
 
-view Chooser() {
+view ChallengeNav() {
   var typed = ""
 
   fn open_typed() {
@@ -127,7 +127,7 @@ view HintButton() {
   <button
     class="small"
     disabled={game.is_solved}
-    on.click={pot_controls.give_hint(challenge_play.current.hint(game.pots))}
+    on.click={hints.give(challenge_play.current.hint(game.pots))}
   >
     <Icon name={icons.lightbulb}/>"Hint"
   </button>

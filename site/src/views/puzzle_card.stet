@@ -6,7 +6,7 @@ import ../player
 import ../puzzle { Mark }
 import ../puzzle_book { written_count }
 import ../puzzle_play
-import ./pot_controls
+import ./hints
 import ./tray { Tray }
 import ./ways_back { StartOverButton, UndoButton }
 
@@ -15,7 +15,7 @@ pub view PuzzleCard() {
   live hits = @current.marks.count(mark => mark.is_hit(game.cycle))
 
   <section class="panel" class.solved={game.is_solved} aria-label="Puzzle" tabindex="-1">
-    <Chooser/>
+    <PuzzleNav/>
     <h2>"{puzzle_play.number}. {@current.title}"</h2>
     <p class="muted">
       if puzzle_play.number == 1 {
@@ -68,7 +68,7 @@ view MarkButton(mark: Mark) {
   </button>
 }
 
-view Chooser() {
+view PuzzleNav() {
   <nav aria-label="Puzzles by number">
     for number in 1..=written_count {
       medal = puzzle_play.medal(number)
@@ -98,7 +98,7 @@ view NextButton() {
 }
 
 view HintButton() {
-  <button class="small" on.click={pot_controls.give_hint(puzzle_play.current.hint(game.pots))}>
+  <button class="small" on.click={hints.give(puzzle_play.current.hint(game.pots))}>
     <Icon name={icons.lightbulb}/>"Hint"
   </button>
 }

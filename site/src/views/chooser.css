@@ -1,0 +1,1 @@
+.chooser { display: contents }
