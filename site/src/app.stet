@@ -66,7 +66,7 @@ claim never uses Storage.set except [
 ]
 
 view Page() {
-  <div class="page dark" on.keydown={keys.press(event)}>
+  <div class="page dark" on.keydown={if not event.in_text_field { keys.press(event) }}>
     <header>
       <hgroup>
         <h1>"Mud Pots Spell Together"</h1>
@@ -103,7 +103,7 @@ view Board() {
         pulse={player.pulse}
         is_erupting={game.is_solved}
       />
-      <PotControls/>
+      <PotControls on.shortcut_key={keys.press(value)}/>
       <Transport/>
     </section>
     <div class="cards">

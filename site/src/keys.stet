@@ -10,15 +10,13 @@ pub const commands: List<Command<Shortcut>> = [
   Command { id: :mute, label: "Mute", keys: "m" },
 ]
 
-var listener = shortcuts.Listener()
-
+// Runs the key's shortcut, if it has one. Don't pass a key that's being typed in a field.
 pub fn press(event: KeyEvent) {
-  // A chooser keeps the focus after a pick with the mouse or a finger, but isn't being typed in.
-  is_pointed = Window.find("select.pointed", "").any(((_, has_focus)) => has_focus)
-  key = KeyEvent { ..event, in_text_field: event.in_text_field and not is_pointed }
-  shortcut = @listener.press(key, commands) else return
+  pressed = shortcuts.keys_of(event) else return
+  command = commands.first_where(it => it.keys == pressed) else return
+  event.prevent_default()
   if event.repeat { return }
-  match shortcut {
+  match command.id {
     :play => player.toggle()
     :rewind => player.rewind()
     :mute => player.toggle_mute()

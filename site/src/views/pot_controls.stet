@@ -7,12 +7,12 @@ import ./word_field { WordField }
 
 pub const names: List<Text> = ["Left pot", "Middle pot", "Right pot"]
 
-pub view PotControls() {
+pub view PotControls(on.shortcut_key: KeyEvent) {
   <div class="controls">
     for seat in trio.seats {
       <div class="control seat-{seat}">
         if game.mode != :free {
-          <Chooser seat={seat} label={names[seat]}/>
+          <Chooser seat={seat} label={names[seat]} on.shortcut_key={on.shortcut_key(value)}/>
         } else {
           <WordField
             pots={game.pots}
