@@ -20,6 +20,7 @@ main :global([role="tabpanel"]) { margin: 0; padding: 0 }
   .page { padding-bottom: 0 }
   .board { height: calc(100dvh - 5rem); grid-template-rows: max-content minmax(14.5rem, 1fr) }
   .cards { padding-bottom: 12px }
+  .board > :global(.prop) { display: block }
 }
 
 @media (max-width: 1020px) {

@@ -14,6 +14,7 @@ import ./views/challenge_card { ChallengeCard }
 import ./views/help { Help }
 import ./views/in_sight { KeepInSight }
 import ./views/pot_controls { PotControls }
+import ./views/prop { Prop }
 import ./views/puzzle_card { PuzzleCard }
 import ./views/score_card { ScoreCard }
 import ./views/transport { Transport }
@@ -118,6 +119,7 @@ view Board() {
     </div>
     <PlayableChart/>
     <KeepInSight/>
+    <Prop/>
   </div>
 }
 

@@ -194,3 +194,11 @@ test "a finger that has tapped a control doesn't hold the page still" {
   wait(1s)
   expect is_lit_in_sight(tab, height: 657.0)
 }
+
+test "the lit beat is followed in just the windows where the chart has its own box" {
+  (width, height, is_roomy) = each((1021, 620, true), (1020, 620, false), (1021, 619, false))
+  tab = open_longest(width, height)
+  expect (tab.bounding_box(css("#beats")).height < F64(height)) == is_roomy
+  tab.press_in("Beats", "left")
+  expect is_lit_in_sight(tab, height: F64(height)) == is_roomy
+}
