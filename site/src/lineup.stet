@@ -1,24 +1,39 @@
 // Free play's pots, which of their words are a friend's, when they make a new best, and their save.
+import format { Flat }
 import json { Json }
 import ./chart { Chart }
-import ./trio { Pot, Seat, Trio, Word }
+import ./trio { Seat, Trio, Word }
 
-pub type Lineup { pots: [Pot; 3], is_friends: [Bool; 3] = [false; 3] }
+// The saved pots. While one has a friend's word, `set_aside` has the player's own, unless an older
+// page lost those.
+//
+// Older saves are just a Lineup, and the oldest just a Trio, which reads as the player's own words.
+// So that they all open, each type is `Flat` in the next: its fields are saved as that one's own.
+pub type Save { latest: Flat<Lineup>, set_aside: Trio? = none }
+pub Save is Json
+
+pub type Lineup { pots: Flat<Trio>, is_friends: [Bool; 3] = [false; 3] }
+pub Lineup is Json
 
 pub fn Lineup.own(pots: Trio) -> Lineup {
   claim result.trio() == pots and result.is_friends == [false; 3]
 
-  Lineup { pots: pots.pots }
+  Lineup { pots: Flat(pots) }
 }
 
-pub fn Lineup.trio(self) -> Trio { Trio { pots: @pots } }
+pub fn Lineup.trio(self) -> Trio { @pots.value }
+
+fn Lineup.word(self, seat: Seat) -> Word {
+  claim result == @trio().pots[seat].word
+
+  @pots.value.pots[seat].word
+}
 
 // A link's word is a friend's, unless the player already has it in that pot as their own.
 pub fn Lineup.visiting(self, linked: Trio) -> Lineup {
   claim result.trio() == linked
   claim every seat in 0..3 {
-    result.is_friends[seat]
-      == not (@pots[seat].word == linked.pots[seat].word and not @is_friends[seat])
+    result.is_friends[seat] == not (@word(seat) == linked.pots[seat].word and not @is_friends[seat])
   }
 
   var next = Lineup.own(linked)
@@ -33,7 +48,7 @@ pub fn Lineup.visiting(self, linked: Trio) -> Lineup {
 pub fn Lineup.changed_to(self, pots: Trio) -> Lineup {
   claim result.trio() == pots
   claim every seat in 0..3 {
-    result.is_friends[seat] == (@is_friends[seat] and @pots[seat].word == pots.pots[seat].word)
+    result.is_friends[seat] == (@is_friends[seat] and @word(seat) == pots.pots[seat].word)
   }
 
   var next = Lineup.own(pots)
@@ -44,12 +59,10 @@ pub fn Lineup.changed_to(self, pots: Trio) -> Lineup {
   next
 }
 
-fn Lineup.has_word_of(self, pots: Trio, seat: Seat) -> Bool {
-  @pots[seat].word == pots.pots[seat].word
-}
+fn Lineup.has_word_of(self, pots: Trio, seat: Seat) -> Bool { @word(seat) == pots.pots[seat].word }
 
 pub fn Lineup.friends_words(self) -> List<Word> {
-  trio.seats.filter(seat => @is_friends[seat]).map(seat => @pots[seat].word)
+  trio.seats.filter(seat => @is_friends[seat]).map(seat => @word(seat))
 }
 
 pub fn Lineup.is_new_best(self, best: Trio) -> Bool {
@@ -69,26 +82,21 @@ pub proof fn a_friends_word_takes_no_best(
   seat: Seat,
   best: Trio,
 ) {
-  require linked.pots[seat].word != mine.pots[seat].word
+  require linked.pots[seat].word != mine.word(seat)
   require changed.pots[seat].word == linked.pots[seat].word
   claim not mine.visiting(linked).changed_to(changed).is_new_best(best)
 }
 
-// The saved pots. While one has a friend's word, `set_aside` has the player's own, unless an older
-// page lost those. A saved Trio reads as the player's own words.
-pub type Save { pots: [Pot; 3], is_friends: [Bool; 3] = [false; 3], set_aside: Trio? = none }
-pub Save is Json
-
 pub fn Save.new(own: Trio) -> Save {
   claim result.lineup() == Lineup.own(own) and result.last_own() == own
 
-  Save { pots: own.pots }
+  Save { latest: Flat(Lineup.own(own)) }
 }
 
-pub fn Save.lineup(self) -> Lineup { Lineup { pots: @pots, is_friends: @is_friends } }
+pub fn Save.lineup(self) -> Lineup { @latest.value }
 
 pub fn Save.last_own(self) -> Trio? {
-  if @is_friends.has(true) { @set_aside } else { Trio { pots: @pots } }
+  if @lineup().is_friends.has(true) { @set_aside } else { @lineup().trio() }
 }
 
 pub fn Save.put(edit self, next: Lineup) {
@@ -100,14 +108,13 @@ pub fn Save.put(edit self, next: Lineup) {
   }
 
   @set_aside = if next.is_friends.has(true) { @last_own() } else { none }
-  @pots = next.pots
-  @is_friends = next.is_friends
+  @latest = Flat(next)
 }
 
 // However a link's pots are changed, saving them can't cost the player their own while they keep
 // one of its words that the player didn't have.
 pub proof fn a_friends_word_takes_no_pots(before: Save, linked: Trio, changed: Trio, seat: Seat) {
-  require linked.pots[seat].word != before.pots[seat].word
+  require linked.pots[seat].word != before.lineup().word(seat)
   require changed.pots[seat].word == linked.pots[seat].word
   claim saved_over(before, before.lineup().visiting(linked).changed_to(changed)).last_own()
     == before.last_own()
