@@ -1,6 +1,6 @@
 import ./link
 import ./pantry
-import ./support/reading { pots_of }
+import ./support/pots { pots_of }
 
 fn made_from(words: Str, limit: Size) -> Challenge? { Challenge(pantry.words_in(words), limit) }
 

@@ -1,5 +1,5 @@
 import ./challenge_book
-import ./support/reading { pots_of }
+import ./support/pots { pots_of }
 
 // Plays challenge 2, whose par is 11. Pots that follow a "?" are a hint's.
 fn played(moves: Str) -> ChallengeAttempt {

@@ -1,9 +1,7 @@
-// Reads pots as the tests write them, and reads back what the page shows.
+// Reads back what the page shows.
 import test_tabs { BrowserTab, css }
-import ../link
 import ../trio { Trio }
-
-pub fn pots_of(code: Str) -> Trio { link.decode(code) else panic("{code} isn't three pots") }
+import ./pots { pots_of }
 
 pub fn words(tab: BrowserTab) -> Text {
   ["Left pot", "Middle pot", "Right pot"].map(field => tab.value(field)).join(" ")
